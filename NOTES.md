@@ -1,0 +1,17 @@
+# Notes
+
+## Open questions
+SPEC.md is a brief, so these were decided without the owner. Each answer affects which plays can be cast.
+
+- **Does the dresser have to walk too?** Taken as yes, at the actors' pace. The dresser starts the evening wherever the first call is.
+- **Where does a change happen?** In one piece, either at the side of the exit, before the walk, or at the side of the entrance, after it. Nobody changes while walking, and the dresser stays for the whole change.
+- **Is a costume a single garment?** Taken as no. It's a look, and each actor who needs it has a copy, waiting at the right side.
+- **What is "even" stage time?** The least sum of the squares of the actors' times, so that the others are still evened out when one lead dwarfs them. It counts for more than roomy changes do.
+- **What will a hired actor play?** Anyone.
+
+## Rules that must always hold
+1. Each character belongs to exactly one actor, who is willing to play them.
+2. Nobody is needed on stage as two people at once.
+3. Every gap between an exit and that actor's next entrance covers the costume change and the backstage walk, to the second.
+4. The dresser helps one person at a time, and has time to walk from one to the next.
+5. We're never told to hire someone if we could have managed, and the scenes that get the blame really can't be cast.
