@@ -1,0 +1,122 @@
+const sample = """
+  sides left, right  # as the audience sees them
+  walk left to right: 0:40
+  costume uniform: on 1:00 off 0:30, with dresser on 0:20 off 0:10
+  costume old cloak: on 0:05 off 0:04
+  character Guard: uniform
+  character Jürgen the Thief: old cloak
+  actor Anke: guard, JÜRGEN THE THIEF
+  actor Bo: anyone
+  actor Cem: anyone but Guard
+
+  scene 1: The gate, at night
+    Guard: 1:00 left to 4:30 right
+    Jürgen the Thief: 0:10 right to 2:00 right, in uniform
+  """
+
+test "reads every kind of line, and puts the appearances in order" {
+  cloak = Pace { on: 5, off: 4 }
+  expect parse(sample) == Play {
+    sides: ["left", "right"],
+    walks: [[0, 40], [40, 0]],
+    costumes: [
+      Costume {
+        name: "uniform",
+        alone: Pace { on: 60, off: 30 },
+        helped: Pace { on: 20, off: 10 },
+      },
+      Costume { name: "old cloak", alone: cloak, helped: cloak },
+    ],
+    characters: ["Guard", "Jürgen the Thief"],
+    actors: [
+      Actor { name: "Anke", willing: :only([0, 1]) },
+      Actor { name: "Bo", willing: :anyone_but([]) },
+      Actor { name: "Cem", willing: :anyone_but([0]) },
+    ],
+    scenes: ["1: The gate, at night"],
+    appearances: [
+      Appearance {
+        character: 1,
+        scene: 0,
+        costume: 0,
+        entrance: Cue { at: 10, side: 1 },
+        exit: Cue { at: 120, side: 1 },
+      },
+      Appearance {
+        character: 0,
+        scene: 0,
+        costume: 0,
+        entrance: Cue { at: 60, side: 0 },
+        exit: Cue { at: 270, side: 1 },
+      },
+    ],
+  }
+}
+
+test "tabs, no-break spaces, CR LF and a byte-order mark make no difference" {
+  indent = each("\n\t", "\n\u{a0}")
+  expect parse("\u{feff}" + sample.replace("\n  ", indent).replace("\n", "\r\n")) == parse(sample)
+}
+
+fn expect_refusal(line: Str, message: Str) {
+  expect parse("{sample}\n{line}") fails Mistake { line: 14, message }
+}
+
+test "a wrong declaration is refused with its line" {
+  expect_refusal("sides Left", `the side "Left" is declared twice`)
+  expect_refusal(
+    "sides up center",
+    "a side's name is one word, as in: sides left, right, up-center",
+  )
+  expect_refusal("walk right to left: 0:10", "the walk between right and left is given twice")
+  expect_refusal("walk left to left: 0:10", "a walk joins two different sides")
+  expect_refusal("walk left right 0:10", "expected something like: walk left to right: 0:40")
+  expect_refusal(
+    "costume hat: on 5 off 0:05",
+    `"5" isn't a time from 0:00 to 999:59:59, such as 4:05`,
+  )
+  expect_refusal(
+    "costume hat: on 0:05 off 0:05, with dresser on 0:01 off 0:06",
+    "a costume can't take longer with the dresser than without",
+  )
+  expect_refusal("character Cook: apron", `no costume called "apron" is declared above`)
+  expect_refusal(
+    "character A, B: uniform",
+    `a character's name can't have a comma, or begin with "anyone"`,
+  )
+  expect_refusal("actor Dana: Gaurd", `no character called "Gaurd" is declared above`)
+  expect_refusal("actor bo: anyone", `the actor "bo" is declared twice`)
+  expect_refusal("scene", "this scene needs a name")
+}
+
+test "a wrong appearance is refused with its line" {
+  expect_refusal("  Guard: 5:00 left to 5:00 left", "the exit has to come after the entrance")
+  expect_refusal("  Guard: 4:29 left to 5:00 left", "Guard is already on stage at 4:29")
+  expect_refusal("  Guard: 5:00 up to 6:00 left", `no side called "up" is declared above`)
+  expect_refusal("  Guard: 5:00 to 6:00", "expected something like: Guard: 1:00 left to 4:30 right")
+  expect_refusal(
+    "Guard: 5:00 left to 6:00 left",
+    "expected sides, walk, costume, character, actor, scene or an indented appearance",
+  )
+  expect parse("  Guard: 5:00 left to 6:00 left") fails Mistake { line: 1, .. }
+}
+
+test "what the file leaves out is refused" {
+  expect parse("") fails Mistake { line: none, message: "nobody ever comes on stage" }
+  expect parse("{sample}\nsides pit") fails Mistake {
+    line: none,
+    message: "the walk from left to pit is missing",
+  }
+
+  expect parse("{sample}\ncharacter Godot: uniform") fails Mistake {
+    line: none,
+    message: "Godot never comes on stage",
+  }
+}
+
+test "a damaged file never causes a panic" (position: u16, new_byte: u8?) {
+  var input = copy sample.bytes
+  index = Int(position) % input.size
+  if new_byte is some(byte) { input[index] = byte } else { input.truncate(index) }
+  _ = parse(input.utf8_lossy()) catch mistake { expect not mistake.message.is_empty() }
+}

@@ -1,0 +1,70 @@
+// A play as the company describes it: the stage, the wardrobe, the people and the running order.
+import ./clock { Seconds }
+
+// Each of these is a position in one of a Play's lists.
+pub type SideId = Size
+pub type CostumeId = Size
+pub type CharacterId = Size
+pub type ActorId = Size
+pub type SceneId = Size
+pub type AppearanceId = Size
+
+// The backstage walk from each side to each side.
+pub type Walks = List<List<Seconds>>
+
+// How long a costume takes to put on and to take off.
+pub data Pace { on: Seconds, off: Seconds }
+
+pub data Costume { name: Text, alone: Pace, helped: Pace }
+  where helped.on <= alone.on and helped.off <= alone.off
+
+pub type Willing = only(List<CharacterId>) | anyone_but(List<CharacterId>)
+
+pub data Actor { name: Text, willing: Willing }
+
+pub fn Actor.will_play(self, character: CharacterId) -> Bool {
+  match @willing {
+    :only(wanted) => wanted.has(character)
+    :anyone_but(refused) => not refused.has(character)
+  }
+}
+
+pub data Cue { at: Seconds, side: SideId }
+
+// One stretch on stage, from an entrance to an exit.
+pub data Appearance {
+  character: CharacterId,
+  scene: SceneId,
+  costume: CostumeId,
+  entrance: Cue,
+  exit: Cue,
+} where entrance.at < exit.at
+
+pub data Play {
+  sides: List<Text>,
+  walks: Walks,
+  costumes: List<Costume>,
+  characters: List<Text>,
+  actors: List<Actor>,
+  scenes: List<Text>,
+  appearances: List<Appearance>,
+}
+  where walks.size == sides.size and every row in walks { row.size == sides.size },
+    every i in 1..appearances.size { appearances[i - 1].entrance.at <= appearances[i].entrance.at },
+    every appearance in appearances {
+      appearance.character < characters.size
+        and appearance.scene < scenes.size
+        and appearance.costume < costumes.size
+        and appearance.entrance.side < sides.size
+        and appearance.exit.side < sides.size
+    }
+
+// Returns each character's time on stage.
+pub fn Play.stage_times(self) -> List<Int> {
+  var times = List.filled(@characters.size, 0)
+  for appearance in @appearances {
+    times[appearance.character] += appearance.exit.at - appearance.entrance.at
+  }
+
+  times
+}
