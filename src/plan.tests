@@ -1,0 +1,67 @@
+import ./samples
+
+// The Guard leaves by the left at 1:00, and the Queen enters as given.
+fn guard_then_queen(entrance: Str) -> Play {
+  samples.on_stage("""
+    character Guard: coat
+    character Queen: gown
+    actor Anke: anyone
+    actor Bo: Queen
+    scene One
+      Guard: 0:00 left to 1:00 left
+      Queen: {entrance} to 9:00 left
+    """)
+}
+
+fn passes(play: Play, casting: [ActorId], calls: [Call]) -> Bool {
+  Plan.checked(play, casting, calls) is not none
+}
+
+test "each character needs one willing actor" {
+  play = guard_then_queen("5:00 left")
+  expect passes(play, [0, 0], []) and passes(play, [0, 1], [])
+  expect not passes(play, [1, 0], []) and not passes(play, [0, 2], [])
+  expect not passes(play, [0], []) and not passes(play, [0, 0, 0], [])
+}
+
+test "nobody plays two people at once" {
+  play = guard_then_queen("0:59 left")
+  expect passes(play, [0, 1], []) and not passes(play, [0, 0], [])
+}
+
+test "a gap covers the change and the walk, to the second" {
+  expect passes(guard_then_queen("2:00 left"), [0, 0], [])
+  expect not passes(guard_then_queen("1:59 left"), [0, 0], [])
+  expect passes(guard_then_queen("2:30 right"), [0, 0], [])
+  expect not passes(guard_then_queen("2:29 right"), [0, 0], [])
+}
+
+test "a call leaves time for the walk, before it or after it" {
+  side = each(0..3)
+  start = each(59, 60, 61, 89, 90, 91)
+  length = each(19, 20)
+  call = Call { from: 0, to: 1, side, start, end: start + length }
+  expect passes(guard_then_queen("1:50 right"), [0, 0], [call])
+    == (length == 20 and (side, start) is (0, 60) | (1, 90))
+}
+
+test "the dresser needs time to walk between calls, and isn't called for nothing" {
+  play = samples.on_stage("""
+    character Guard: coat
+    character Porter: coat
+    character Queen: gown
+    character Maid: gown
+    actor Anke: anyone
+    actor Bo: anyone
+    scene One
+      Guard: 0:00 left to 1:00 left
+      Porter: 0:00 right to 1:00 right
+      Queen: 5:00 left to 6:00 left
+      Maid: 5:00 right to 6:00 right
+    """)
+  first = Call { from: 0, to: 2, side: 0, start: 60, end: 80 }
+  start = each(60, 80, 109, 110)
+  second = Call { from: 1, to: 3, side: 1, start, end: start + 20 }
+  expect passes(play, [0, 1, 0, 1], [first, second]) == (start == 110)
+  expect not passes(play, [0, 1, 1, 0], [first])
+}
