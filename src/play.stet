@@ -49,7 +49,8 @@ pub data Play {
   scenes: List<Text>,
   appearances: List<Appearance>,
 }
-  where walks.size == sides.size and every row in walks { row.size == sides.size },
+  where walks.size == sides.size,
+    every side, row in walks { row.size == sides.size and row[side] == 0 },
     every i in 1..appearances.size { appearances[i - 1].entrance.at <= appearances[i].entrance.at },
     every appearance in appearances {
       appearance.character < characters.size

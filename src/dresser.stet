@@ -1,0 +1,85 @@
+// Works out where the only dresser has to be, and when.
+import bitset { BitSet }
+import ./effort { Effort }
+import ./gap { Gap }
+import ./plan { Call }
+import ./play { SideId, Walks }
+
+// Returns a call for each gap, in order of time, or none if no dresser could make them all.
+pub fn schedule(walks: Walks, gaps: [Gap], edit effort: Effort) -> List<Call>? {
+  var round = Round { walks, gaps: gaps.sorted_by(gap => latest_start(gap)) }
+  if round.finish(edit effort) { round.calls } else { none }
+}
+
+fn latest_start(gap: Gap) -> Int { gap.entrance.at - gap.change_helped }
+
+// Returns when the dresser can be at a side, after making these calls.
+fn arrival(walks: Walks, calls: [Call], side: SideId) -> Int {
+  last = calls.last() else return 0
+  last.end + walks[last.side][side]
+}
+
+type Round {
+  walks: read Walks,
+  gaps: List<Gap>,  // The most urgent comes first.
+  served: BitSet = BitSet.new(),
+  calls: List<Call> = [],
+  // For the gaps served and the dresser's side, the earliest time that has proved too late.
+  dead_ends: Map<(List<u64>, SideId), Int> = Map(),
+}
+
+// Tries every order and side for the gaps that are left. Serving the most urgent first isn't always
+// right, since that actor may still be on stage, or across it.
+fn Round.finish(edit self, edit effort: Effort) -> Bool {
+  effort.spend(@gaps.size + 100)
+  waiting = @served.complement(@gaps.size).list()
+  most_urgent = waiting.first() else return true
+  for index in waiting {
+    gap = @gaps[index]
+    deadline = if index == most_urgent { gap.entrance.at } else { latest_start(@gaps[most_urgent]) }
+    if gap.exit.at > deadline { continue }
+    for side in gap.sides() {
+      call = gap.earliest_call(side, arrival(@walks, @calls, side)) else continue
+      if call.end <= deadline and @finish_after(index, call, edit effort) { return true }
+    }
+  }
+
+  false
+}
+
+fn Round.finish_after(edit self, index: Size, call: Call, edit effort: Effort) -> Bool {
+  @served.add(index)
+  @calls.push(call)
+  state = (copy @served.key(), call.side)
+  is_hopeless = @dead_ends.get(state) is some(too_late) and too_late <= call.end
+  if not is_hopeless {
+    if @finish(edit effort) { return true }
+    @dead_ends[state] = call.end
+  }
+
+  @calls.pop()
+  @served.remove(index)
+  false
+}
+
+// A change that leaves less than this to spare is worth the dresser's time.
+const comfortable_seconds = 60
+
+// Gives the dresser's free time to the quick changes that could be managed alone, tightest first.
+// No call is moved to make room, so a quicker change never waits for a slower one.
+pub fn add_spare_help(walks: Walks, gaps: [Gap], edit calls: List<Call>) {
+  quick = gaps.filter(gap => 0 <= gap.spare_alone() < comfortable_seconds)
+  for gap in quick.sorted_by(gap => gap.spare_alone()) { squeeze_in(walks, gap, edit calls) }
+}
+
+fn squeeze_in(walks: Walks, gap: Gap, edit calls: List<Call>) {
+  for position in 0..=calls.size {
+    for side in gap.sides() {
+      call = gap.earliest_call(side, arrival(walks, calls[..position], side)) else continue
+      is_worth_waiting_for = gap.spare_after(call) > gap.spare_alone()
+      delays_next =
+        calls.get(position) is some(next) and arrival(walks, [call], next.side) > next.start
+      if is_worth_waiting_for and not delays_next { return calls.insert(position, call) }
+    }
+  }
+}

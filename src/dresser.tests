@@ -1,0 +1,94 @@
+import random
+import ./effort { OutOfEffort }
+import ./play { Cue }
+
+const crossing: Walks = [[0, 30], [30, 0]]
+
+// A change that takes 60 seconds alone and 20 with help. Each cue is a time and a side.
+fn change(id: Size, exit: (Int, SideId), entrance: (Int, SideId)) -> Gap {
+  Gap {
+    from: id,
+    to: id,
+    exit: Cue { at: exit.0, side: exit.1 },
+    entrance: Cue { at: entrance.0, side: entrance.1 },
+    walk: crossing[exit.1][entrance.1],
+    change_alone: 60,
+    change_helped: 20,
+  }
+}
+
+fn brief(calls: [Call]) -> Text {
+  calls.map(call => "#{call.to} side {call.side} at {call.start}").join(", ")
+}
+
+fn round_for(gaps: [Gap]) -> Text? {
+  var effort = Effort(1_000_000)
+  brief(try schedule(crossing, gaps, edit effort))
+}
+
+test "two changes on one side take turns" {
+  first = change(1, (0, 0), (20, 0))
+  expect round_for([change(2, (0, 0), (40, 0)), first]) == "#1 side 0 at 0, #2 side 0 at 20"
+  expect round_for([change(2, (0, 0), (39, 0)), first]) is none
+}
+
+test "the dresser's own walk counts" {
+  first = change(1, (0, 0), (20, 0))
+  expect round_for([first, change(2, (20, 1), (70, 1))]) == "#1 side 0 at 0, #2 side 1 at 50"
+  expect round_for([first, change(2, (20, 1), (69, 1))]) is none
+}
+
+test "an actor walks first if the dresser is at the entrance" {
+  expect round_for([change(1, (0, 0), (20, 0)), change(2, (0, 1), (50, 0))])
+    == "#1 side 0 at 0, #2 side 0 at 30"
+}
+
+test "a less urgent change goes first while the urgent one's actor is on stage" {
+  expect round_for([change(1, (25, 0), (45, 0)), change(2, (0, 0), (55, 0))])
+    == "#2 side 0 at 0, #1 side 0 at 25"
+}
+
+test "running out of effort isn't mistaken for a no" {
+  expect round_for(List.filled_by(30, id => change(id, (0, 0), (599, 0)))) fails OutOfEffort {}
+}
+
+// Tries every order and every side, with no shortcuts.
+fn some_order_works(gaps: [Gap], last: (Int, SideId)?) -> Bool {
+  for index, gap in gaps {
+    for side in [gap.exit.side, gap.entrance.side] {
+      var start: Int = gap.exit.at + crossing[gap.exit.side][side]
+      if last is some((free, place)) { start = max(start, free + crossing[place][side]) }
+      if start + 20 + crossing[side][gap.entrance.side] > gap.entrance.at { continue }
+      if some_order_works(gaps[..index] + gaps[index + 1..], (start + 20, side)) { return true }
+    }
+  }
+
+  gaps.is_empty()
+}
+
+test "a round is found exactly when there is one" (seed: u64) {
+  var rng = random.new(seed)
+  gaps = List.filled_by(rng.below(7), id => {
+    leaves = 5 * rng.below(30)
+    change(id, (leaves, rng.below(2)), (leaves + 50 + 5 * rng.below(10), rng.below(2)))
+  })
+
+  expect (round_for(gaps) is not none) == some_order_works(gaps, none)
+}
+
+fn with_spare_help(gaps: [Gap], take calls: List<Call>) -> Text {
+  add_spare_help(crossing, gaps, edit calls)
+  brief(calls)
+}
+
+test "spare help goes to the tighter of two changes, and not to a leisurely one" {
+  gaps = [change(1, (0, 0), (70, 0)), change(2, (0, 1), (65, 1)), change(3, (500, 0), (620, 0))]
+  expect with_spare_help(gaps, []) == "#2 side 1 at 0"
+}
+
+test "spare help never delays a call, or makes an actor later than they'd be alone" {
+  needed = Call { from: 9, to: 9, side: 0, start: 19, end: 39 }
+  gap = change(1, (0, 0), (100, 0))
+  expect with_spare_help([gap], [needed]) == "#9 side 0 at 19, #1 side 0 at 39"
+  expect with_spare_help([gap], [Call { ..needed, end: 40 }]) == "#9 side 0 at 19"
+}

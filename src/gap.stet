@@ -1,0 +1,84 @@
+// What one actor has to do between an exit and the next entrance.
+import ./clock { Seconds }
+import ./plan { Call }
+import ./play { ActorId, AppearanceId, Cue, Play, SideId }
+import ./rules
+
+pub data Gap {
+  from: AppearanceId,
+  to: AppearanceId,
+  exit: Cue,
+  entrance: Cue,
+  walk: Seconds,
+  change_alone: Size,
+  change_helped: Size,
+}
+
+pub type Need = nobody | dresser | more_time
+
+pub fn Gap.between(play: Play, from: AppearanceId, to: AppearanceId) -> Gap {
+  claim (result.need() == :nobody) == rules.fits_alone(play, from, to)
+
+  // A change is never given up on if the dresser could have saved it.
+  claim every call: Call {
+    if call.from == from and call.to == to and rules.fits_with_help(play, call) {
+      result.need() != :more_time
+    }
+  }
+
+  before = play.appearances[from]
+  after = play.appearances[to]
+  worn = play.costumes[before.costume]
+  next = play.costumes[after.costume]
+  stays_dressed = before.costume == after.costume
+  Gap {
+    from,
+    to,
+    exit: before.exit,
+    entrance: after.entrance,
+    walk: play.walks[before.exit.side][after.entrance.side],
+    change_alone: if stays_dressed { 0 } else { worn.alone.off + next.alone.on },
+    change_helped: if stays_dressed { 0 } else { worn.helped.off + next.helped.on },
+  }
+}
+
+// Returns the gaps in every actor's track, in the order of their entrances.
+pub fn of_casting(play: Play, casting: [ActorId]) -> List<Gap> {
+  var gaps = List<Gap>()
+  for to in 0..play.appearances.size {
+    if plan.previous(play, casting, to) is some(from) { gaps.push(Gap.between(play, from, to)) }
+  }
+
+  gaps
+}
+
+// This is negative if the two appearances overlap.
+pub fn Gap.length(self) -> Int { @entrance.at - @exit.at }
+
+pub fn Gap.spare_alone(self) -> Int { @length() - @walk - @change_alone }
+
+pub fn Gap.need(self) -> Need {
+  if @spare_alone() >= 0 { return :nobody }
+  if @length() >= @walk + @change_helped { :dresser } else { :more_time }
+}
+
+// A change at the exit's side leaves the walk still to do.
+fn Gap.walk_after(self, side: SideId) -> Seconds {
+  if side == @exit.side { @walk } else { 0 }
+}
+
+pub fn Gap.spare_after(self, call: Call) -> Int { @entrance.at - call.end - @walk_after(call.side) }
+
+// Returns the sides where the change can happen.
+pub fn Gap.sides(self) -> List<SideId> {
+  if @exit.side == @entrance.side { [@exit.side] } else { [@exit.side, @entrance.side] }
+}
+
+// Returns the earliest change with a dresser who reaches that side at `arrival`, or none if the
+// actor would then miss the entrance.
+pub fn Gap.earliest_call(self, side: SideId, arrival: Int) -> Call? {
+  start = max(arrival, @exit.at + @walk - @walk_after(side))
+  end = start + @change_helped
+  if end + @walk_after(side) > @entrance.at { return none }
+  Call { from: @from, to: @to, side, start, end }
+}
