@@ -207,7 +207,23 @@ fn Parser.all_walks(self) -> Walks {
     walks.push(row)
   }
 
+  refuse_shortcuts(walks, names)
   walks
+}
+
+fn refuse_shortcuts(walks: Walks, names: [Text]) {
+  for from, first in names {
+    for to, second in names {
+      for via, third in names {
+        detour = walks[from][via] + walks[via][to]
+        if detour >= walks[from][to] { continue }
+        fail Invalid {
+          message: "the walk from {first} to {second} is given as {clock.show(walks[from][to])}, "
+            + "but only takes {clock.show(detour)} by way of {third}",
+        }
+      }
+    }
+  }
 }
 
 fn Parser.finish(self) -> Play {

@@ -114,6 +114,15 @@ test "what the file leaves out is refused" {
   }
 }
 
+test "walks that contradict each other are refused" {
+  with_pit = "{sample}\nsides pit\nwalk left to pit: 0:20\nwalk pit to right:"
+  expect parse("{with_pit} 0:20").walks == [[0, 40, 20], [40, 0, 20], [20, 20, 0]]
+  expect parse("{with_pit} 0:19") fails Mistake {
+    line: none,
+    message: "the walk from left to right is given as 0:40, but only takes 0:39 by way of pit",
+  }
+}
+
 test "a damaged file never causes a panic" (position: u16, new_byte: u8?) {
   var input = copy sample.bytes
   index = Int(position) % input.size

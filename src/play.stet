@@ -9,7 +9,8 @@ pub type ActorId = Size
 pub type SceneId = Size
 pub type AppearanceId = Size
 
-// The backstage walk from each side to each side.
+// The backstage walk from each side to each side. No detour is quicker, which the search relies on:
+// it takes for granted that one more call never makes the dresser's round easier.
 pub type Walks = List<List<Seconds>>
 
 // How long a costume takes to put on and to take off.
