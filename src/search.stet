@@ -1,0 +1,51 @@
+// Finds some casting that works, or shows that there's none.
+import ./draft { Draft }
+import ./effort { Effort }
+import ./puzzle { Puzzle }
+
+// Returns a finished draft. It only returns none once every casting has been ruled out, and fails
+// if the effort runs out first.
+pub fn solve(puzzle: Puzzle, edit effort: Effort) -> Draft? {
+  from puzzle
+
+  var search = Search { draft: Draft(puzzle), trouble: List.filled(puzzle.play.characters.size, 1) }
+
+  // Each new start casts the troublesome roles sooner. Otherwise a knot in the last act would be
+  // met again for each way to cast the first.
+  var patience = 20
+  loop {
+    search.dead_ends_left = patience
+    match search.descend(edit effort) {
+      :solved => return search.draft
+      :impossible => return none
+      :start_again => patience += patience / 4
+    }
+  }
+}
+
+type Search {
+  draft: Draft,
+  trouble: List<Int>,  // This grows each time that a character is found to have no actor.
+  dead_ends_left: Int = 0,
+}
+
+type Outcome = solved | impossible | start_again
+
+// Leaves the draft as it was, unless it's solved.
+fn Search.descend(edit self, edit effort: Effort) -> Outcome {
+  effort.spend(@draft.step_cost())
+  open = @draft.open_roles()
+  role = open.min_by(each => F64(@draft.free_count(each)) / F64(@trouble[each])) else return :solved
+  for actor in @draft.candidates(role) {
+    @draft.cast(role, actor)
+    fits = @draft.changes_still_fit(role, edit effort)
+    outcome: Outcome = if fits { @descend(edit effort) } else { :impossible }
+    if outcome == :solved { return :solved }
+    @draft.uncast(role)
+    if outcome == :start_again { return :start_again }
+  }
+
+  @trouble[role] += 1
+  @dead_ends_left -= 1
+  if @dead_ends_left > 0 { :impossible } else { :start_again }
+}

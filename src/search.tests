@@ -1,0 +1,68 @@
+import ./model
+import ./plan { Casting }
+import ./play { Play }
+import ./samples
+import ./timing { Timing }
+
+fn cast(play: Play) -> Casting? {
+  puzzle = Puzzle.whole(play, Timing(play))
+  var effort = Effort(10_000_000)
+  (try solve(puzzle, edit effort)).casting()
+}
+
+test "a casting is found exactly when trying them all finds one" {
+  var castable = 0
+  for seed in 0..2000 {
+    play = model.small_play(seed)
+    if cast(play) is some(casting) {
+      expect model.works(play, casting)
+      castable += 1
+    } else {
+      expect not model.can_be_cast(play)
+    }
+  }
+
+  expect 400 < castable < 1600  // Both answers have to be common for this test to mean much.
+}
+
+test "crossing the stage as a third character can beat the backstage walk" {
+  play = samples.on_stage("""
+    character Guard: coat
+    character Runner: coat
+    character Porter: coat
+    actor Bo: Runner
+    actor Anke: anyone
+    scene One
+      Guard: 0:00 left to 1:00 left
+      Runner: 1:00 left to 1:05 right
+      Porter: 1:10 right to 2:00 right
+    """)
+  expect cast(play) == [1, 1, 1]
+}
+
+test "a character who can't make their own next entrance can't be cast" {
+  entrance = each("1:29", "1:30")
+  play = samples.on_stage("""
+    character Guard: coat
+    actor Anke: anyone
+    scene One
+      Guard: 0:00 left to 1:00 left
+      Guard: {entrance} right to 2:00 right
+    """)
+  expect (cast(play) is none) == (entrance == "1:29")
+}
+
+test "a knot at the end is found without trying every way to cast the rest" {
+  var lines = "scene One\n"
+  for n in 0..40 {
+    lines += "character Extra {n}: coat\n  Extra {n}: {n}:00 left to {n + 2}:30 left\n"
+  }
+
+  for n in 0..6 { lines += "actor {n}: anyone but Extra {n}\n" }
+  for name in ["Castor", "Pollux"] {
+    lines += "character {name}: coat\n  {name}: 50:00 left to 51:00 left\n"
+    lines += "  {name}: 51:39 left to 52:00 left, in gown\n"
+  }
+
+  expect cast(samples.on_stage(lines)) is none
+}
