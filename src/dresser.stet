@@ -7,7 +7,7 @@ import ./play { SideId, Walks }
 
 // Returns a call for each gap, in order of time, or none if no dresser could make them all.
 pub fn schedule(walks: Walks, gaps: [Gap], edit effort: Effort) -> List<Call>? {
-  var round = Round { walks, gaps: gaps.sorted_by(gap => latest_start(gap)) }
+  var round = Round { walks, gaps: gaps.sorted_by(gap => (latest_start(gap), gap.to)) }
   if round.finish(edit effort) { round.calls } else { none }
 }
 

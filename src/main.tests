@@ -1,0 +1,71 @@
+// These tests run the real main on a simulated machine.
+import server/scenarios { CommandResult, run_command, write_file }
+import ./samples
+
+const gate: [u8] = embed "../examples/gate.play"
+const gate_sheets: [u8] = embed "../test/gate.out"
+
+fn with_tool(scene: fn()) { scenarios.run(main, autostart: false, scene) }
+
+fn run_on_stage(lines: Str, options: Str = "") -> CommandResult {
+  run_command("{options} -", input: "{samples.stage}\n{lines}")
+}
+
+test "prints the cast and each evening, from a file or standard input" with scenarios {
+  with_tool(() => {
+    write_file("gate.play", gate)
+    expected = CommandResult { stdout: gate_sheets.utf8_lossy() }
+    expect run_command("gate.play") == expected
+    expect run_command("-", input: gate.utf8_lossy()) == expected
+  })
+}
+
+test "an actor is told to walk first if the dresser waits at the entrance" with scenarios {
+  with_tool(() => {
+    ran = run_on_stage("""
+      character Guard: coat
+      character Thief: coat
+      actor Anke: Guard
+      actor Bo: Thief
+      scene One
+        Guard: 0:00 left to 1:00 left
+        Thief: 0:00 left to 1:00 right
+        Guard: 1:20 left to 3:00 left, in gown
+        Thief: 1:52 left to 3:00 left, in gown
+      """)
+    expect ran.stdout.contains(
+      "> walk to left (0:30), change WITH THE DRESSER at left (1:30 to 1:50), 0:02 to spare\n"
+    )
+  })
+}
+
+test "an actor or a dresser with nothing to do is told so" with scenarios {
+  with_tool(() => {
+    ran = run_on_stage("""
+      character Guard: coat
+      actor Anke: anyone
+      actor Bo: anyone
+      scene One
+        Guard: 0:00 left to 1:00 left
+      """)
+    expect ran.stdout.ends_with(
+      "== Bo ==\nNo role tonight.\n\n== The dresser ==\nNobody needs help tonight.\n"
+    )
+  })
+}
+
+fn refusal(message: Str) -> CommandResult {
+  CommandResult { exit_code: 2, stderr: "doubling: {message}\n" }
+}
+
+test "input that can't be read ends with 2, and says why" with scenarios {
+  with_tool(() => {
+    write_file("latin1.play", [u8(0xf6)])
+    expect run_command("latin1.play") == refusal("the play file isn't UTF-8 text")
+    expect run_command("lost.play") == refusal(`"lost.play": no such file or folder`)
+    expect run_on_stage("") == refusal("nobody ever comes on stage")
+    expect run_on_stage("actor Bo: Cook")
+      == refusal(`line 5: no character called "Cook" is declared above`)
+    expect run_on_stage("", "--effort 0").stderr.contains("--effort")
+  })
+}

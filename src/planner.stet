@@ -1,0 +1,32 @@
+// Takes a play through each step to its verdict.
+import ./dresser
+import ./effort { Effort }
+import ./gap
+import ./plan { Plan }
+import ./play { ActorId, Play }
+import ./puzzle { Puzzle }
+import ./search
+import ./timing { Timing }
+
+pub type Verdict = cast(Plan) | impossible
+
+// Fails if `steps` aren't enough to tell whether the play can be cast.
+pub fn decide(play: Play, steps: Int) -> Verdict {
+  timing = Timing(play)
+  puzzle = Puzzle.whole(play, timing)
+  var effort = Effort(steps)
+  draft = search.solve(puzzle, edit effort) else return :impossible
+  :cast(dress(play, draft.casting(), steps))
+}
+
+fn dress(play: Play, casting: [ActorId], steps: Int) -> Plan {
+  gaps = gap.of_casting(play, casting)
+  var effort = Effort(steps)
+  var calls = dresser.schedule(
+    play.walks,
+    gaps.filter(each => each.need() == :dresser),
+    edit effort,
+  ) else panic("the search only keeps a casting that the dresser can serve")
+  dresser.add_spare_help(play.walks, gaps, edit calls)
+  Plan.checked(play, casting, calls) else panic("the search proposed a plan that breaks a rule")
+}
