@@ -9,7 +9,7 @@ import ./planner
 import ./play { Play }
 import ./sheets
 
-const steps_per_effort = 500_000_000
+const steps_per_effort = 2_000_000_000
 
 type EffortLevel = Int where 1 <= it <= 1_000_000
 
@@ -52,7 +52,7 @@ fn run(options: Options) -> Exit {
   }
 
   (report, exit) = match verdict {
-    :cast(plan) => (sheets.write(plan), Exit.cast)
+    :cast(plan, is_most_even) => (sheets.write(plan, is_most_even), Exit.cast)
     :impossible => ("This company can't cast the play.\n", Exit.impossible)
   }
 

@@ -107,3 +107,13 @@ fn dresser_manages(play: Play, changes: [(Appearance, Appearance)], free: Cue?) 
 
   changes.is_empty()
 }
+
+// Adds up the squared difference in stage time between each two actors.
+pub fn unevenness(play: Play, casting: [Size]) -> Int {
+  var times = List.filled(play.actors.size, 0)
+  for each in play.appearances {
+    times[casting[each.character]] += each.exit.at - each.entrance.at
+  }
+
+  times.sum(a => times.sum(b => (a - b) * (a - b)))
+}

@@ -1,4 +1,5 @@
 // Takes a play through each step to its verdict.
+import ./balance
 import ./dresser
 import ./effort { Effort }
 import ./gap
@@ -8,7 +9,7 @@ import ./puzzle { Puzzle }
 import ./search
 import ./timing { Timing }
 
-pub type Verdict = cast(Plan) | impossible
+pub type Verdict = cast(plan: Plan, is_most_even: Bool) | impossible
 
 // Fails if `steps` aren't enough to tell whether the play can be cast.
 pub fn decide(play: Play, steps: Int) -> Verdict {
@@ -16,7 +17,8 @@ pub fn decide(play: Play, steps: Int) -> Verdict {
   puzzle = Puzzle.whole(play, timing)
   var effort = Effort(steps)
   draft = search.solve(puzzle, edit effort) else return :impossible
-  :cast(dress(play, draft.casting(), steps))
+  balanced = balance.even_out(draft, steps)
+  :cast(dress(play, balanced.casting, steps), balanced.is_best)
 }
 
 fn dress(play: Play, casting: [ActorId], steps: Int) -> Plan {

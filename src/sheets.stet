@@ -6,11 +6,16 @@ import ./gap { Gap }
 import ./plan { Plan }
 import ./play { ActorId, AppearanceId }
 
-pub fn write(plan: Plan) -> Text {
-  var sheets: List<Text> = [cast_list(plan)]
+pub fn write(plan: Plan, is_most_even: Bool) -> Text {
+  var sheets: List<Text> = [cast_list(plan), evenness(is_most_even)]
   for actor in 0..plan.play.actors.size { sheets.push(evening(plan, actor)) }
   sheets.push(dressers_evening(plan))
   sheets.join("\n")
+}
+
+table evenness(is_most_even: Bool) -> Str {
+  true  => "No casting that works shares the stage time more evenly.\n"
+  false => "This is the most even casting found. A larger --effort might improve on it.\n"
 }
 
 fn track(plan: Plan, actor: ActorId) -> List<AppearanceId> {

@@ -3,6 +3,8 @@ Actor  On stage  Roles
 Anke       7:50  Guard, Queen
 Bo         7:30  Thief
 
+No casting that works shares the stage time more evenly.
+
 == Anke ==
 Enter  From   Exit  To     As     In    Scene
  0:00  left   4:00  left   Guard  coat  The gate

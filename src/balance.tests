@@ -1,0 +1,41 @@
+import ./model
+import ./parser
+import ./play { Play }
+import ./puzzle { Puzzle }
+import ./search
+import ./timing { Timing }
+
+fn balance(play: Play, steps: Int) -> Balanced? {
+  puzzle = Puzzle.whole(play, Timing(play))
+  var effort = Effort(1_000_000)
+  even_out(try search.solve(puzzle, edit effort), steps)
+}
+
+test "no casting that works is more even than the one that's called best" {
+  for seed in 0..1000 {
+    play = model.small_play(seed)
+    balanced = balance(play, 10_000_000) else continue
+    expect balanced.is_best and model.works(play, balanced.casting)
+
+    working = model.every_casting(play).filter(casting => model.works(play, casting))
+    expect model.unevenness(play, balanced.casting)
+      == working.map(casting => model.unevenness(play, casting)).min()
+  }
+}
+
+test "a search that's cut short still gives a casting that works" (seed: Int, steps: u16) {
+  play = model.small_play(seed)
+  balanced = balance(play, steps / 16) else return
+  expect model.works(play, balanced.casting)
+  expect balance(play, 0)?.is_best == false
+}
+
+const ringbahn: [u8] = embed "../examples/ringbahn.play"
+
+test "the others are evened out when a lead dwarfs them" {
+  play = parser.parse(ringbahn.utf8_lossy())
+  balanced = try balance(play, 500_000_000)
+  var loads = List.filled(6, 0)
+  for role, time in play.stage_times() { loads[balanced.casting[role]] += time }
+  expect balanced.is_best and loads.sorted() == [2170, 2170, 2180, 2180, 2180, 3860]
+}
