@@ -6,6 +6,7 @@ import ./timing { Pinch, Timing }
 
 pub type Puzzle {
   pub readonly play: read Play,
+  pub readonly appearances: List<AppearanceId>,
   pub readonly roles: List<CharacterId>,
   // For each character, those who can't share their actor. A character who can't make their own
   // next entrance is their own rival.
@@ -36,5 +37,5 @@ pub fn Puzzle.part(play: Play, timing: Timing, appearances: [AppearanceId]) -> P
   included = BitSet.of(appearances)
   pinches =
     timing.pinches.filter(pinch => included.has(pinch.gap.from) and included.has(pinch.gap.to))
-  Puzzle { play, roles: BitSet.of(characters).list(), rivals, pinches }
+  Puzzle { play, appearances, roles: BitSet.of(characters).list(), rivals, pinches }
 }

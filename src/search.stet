@@ -1,4 +1,5 @@
 // Finds some casting that works, or shows that there's none.
+import ./crowd
 import ./draft { Draft }
 import ./effort { Effort }
 import ./puzzle { Puzzle }
@@ -8,6 +9,7 @@ import ./puzzle { Puzzle }
 pub fn solve(puzzle: Puzzle, edit effort: Effort) -> Draft? {
   from puzzle
 
+  if crowd.outnumbers_actors(puzzle) { return none }
   var search = Search { draft: Draft(puzzle), trouble: List.filled(puzzle.play.characters.size, 1) }
 
   // Each new start casts the troublesome roles sooner. Otherwise a knot in the last act would be

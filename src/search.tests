@@ -66,3 +66,14 @@ test "a knot at the end is found without trying every way to cast the rest" {
 
   expect cast(samples.on_stage(lines)) is none
 }
+
+test "a crowd that's one too many is refused without trying every order" {
+  size = each(20, 21)
+  var lines = "scene One\n"
+  for n in 0..size {
+    lines += "character Extra {n}: coat\n  Extra {n}: {n}:00 left to 30:00 left\n"
+  }
+
+  for n in 0..20 { lines += "actor {n}: anyone but Extra {n}\n" }
+  expect (cast(samples.on_stage(lines)) is none) == (size == 21)
+}
