@@ -4,6 +4,7 @@
 import cli
 import io
 import system
+import ./diagnosis
 import ./parser
 import ./planner
 import ./play { Play }
@@ -53,7 +54,7 @@ fn run(options: Options) -> Exit {
 
   (report, exit) = match verdict {
     :cast(plan, is_most_even) => (sheets.write(plan, is_most_even), Exit.cast)
-    :impossible => ("This company can't cast the play.\n", Exit.impossible)
+    :impossible(obstacles) => (diagnosis.write(play, obstacles), Exit.impossible)
   }
 
   io.with_stdout(add => add(report)) catch e {

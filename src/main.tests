@@ -69,3 +69,41 @@ test "input that can't be read ends with 2, and says why" with scenarios {
     expect run_on_stage("", "--effort 0").stderr.contains("--effort")
   })
 }
+
+const rushed_report: [u8] = embed "../test/rushed.out"
+
+test "one second decides between the sheets and the scenes that force a hire" with scenarios {
+  with_tool(() => {
+    expect run_command("-", input: gate.utf8_lossy().replace("5:10", "5:05")).exit_code == 0
+    expect run_command("-", input: gate.utf8_lossy().replace("5:10", "5:04"))
+      == CommandResult { exit_code: 1, stdout: rushed_report.utf8_lossy() }
+  })
+}
+
+test "a crowded scene and an unwanted role are each explained" with scenarios {
+  with_tool(() => {
+    ran = run_on_stage("""
+      character Guard: coat
+      character Thief: coat
+      character Cook: coat
+      character Bear: coat
+      actor Anke: anyone but Bear
+      actor Bo: anyone but Bear
+      scene Kitchen
+        Guard: 0:00 left to 1:00 left
+        Thief: 0:10 left to 1:00 left
+        Cook: 0:59 left to 2:00 left
+      scene Yard
+        Cook: 3:00 left to 4:00 left
+      scene Forest
+        Bear: 9:00 left to 9:30 left
+      """)
+    expect ran.exit_code == 1
+    expect ran.stdout.lines().filter(line => line.starts_with("==") or line.starts_with("At ")) == [
+      "== Kitchen ==",
+      "At 0:59, 3 characters are on stage together: Guard, Thief and Cook.",
+      "== Forest ==",
+    ]
+    expect ran.stdout.contains("Nobody is willing to play Bear.")
+  })
+}

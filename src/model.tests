@@ -62,31 +62,43 @@ pub fn works(play: Play, casting: [Size]) -> Bool { works_where(play, casting, _
 
 pub fn can_be_cast(play: Play) -> Bool { every_casting(play).any(casting => works(play, casting)) }
 
-// Returns true if no rule is broken among the appearances that count.
+// Returns true if no rule is broken among the appearances that count. On the way from one
+// of those to another, an actor's other changes only have to be possible with a dresser on hand.
 pub fn works_where(play: Play, casting: [Size], counts: fn(Appearance) -> Bool) -> Bool {
   var too_quick = List<(Appearance, Appearance)>()
   for id, actor in play.actors {
     track = play.appearances.filter(appearance => casting[appearance.character] == id)
     for i, after in track {
-      if not counts(after) { continue }
       is_willing = match actor.willing {
         :only(wanted) => wanted.has(after.character)
         :anyone_but(refused) => not refused.has(after.character)
       }
 
-      if not is_willing { return false }
+      if counts(after) and not is_willing { return false }
       before = track[..i].last() else continue
-      if not counts(before) { continue }
-      var ready: Int = before.exit.at + play.walks[before.exit.side][after.entrance.side]
-      if before.costume != after.costume {
-        ready += play.costumes[before.costume].alone.off + play.costumes[after.costume].alone.on
+      if not (counts(before) and counts(after)) {
+        is_on_the_way = track[..i].any(counts) and track[i..].any(counts)
+        if is_on_the_way and not is_possible(play, before, after) { return false }
+      } else if not manages_alone(play, before, after) {
+        too_quick.push((before, after))
       }
-
-      if ready > after.entrance.at { too_quick.push((before, after)) }
     }
   }
 
   dresser_manages(play, too_quick, none)
+}
+
+fn manages_alone(play: Play, before: Appearance, after: Appearance) -> Bool {
+  var ready: Int = before.exit.at + play.walks[before.exit.side][after.entrance.side]
+  if before.costume != after.costume {
+    ready += play.costumes[before.costume].alone.off + play.costumes[after.costume].alone.on
+  }
+
+  ready <= after.entrance.at
+}
+
+fn is_possible(play: Play, before: Appearance, after: Appearance) -> Bool {
+  manages_alone(play, before, after) or dresser_manages(play, [(before, after)], none)
 }
 
 fn dresser_manages(play: Play, changes: [(Appearance, Appearance)], free: Cue?) -> Bool {

@@ -3,20 +3,25 @@ import ./balance
 import ./dresser
 import ./effort { Effort }
 import ./gap
+import ./obstacles { Obstacle }
 import ./plan { Plan }
 import ./play { ActorId, Play }
 import ./puzzle { Puzzle }
 import ./search
 import ./timing { Timing }
 
-pub type Verdict = cast(plan: Plan, is_most_even: Bool) | impossible
+pub type Verdict = cast(plan: Plan, is_most_even: Bool) | impossible(List<Obstacle>)
 
 // Fails if `steps` aren't enough to tell whether the play can be cast.
 pub fn decide(play: Play, steps: Int) -> Verdict {
   timing = Timing(play)
   puzzle = Puzzle.whole(play, timing)
   var effort = Effort(steps)
-  draft = search.solve(puzzle, edit effort) else return :impossible
+  draft = search.solve(puzzle, edit effort) else {
+    // Explaining takes many searches, so each gets less.
+    return :impossible(obstacles.find(play, timing, steps / 20))
+  }
+
   balanced = balance.even_out(draft, steps)
   :cast(dress(play, balanced.casting, steps), balanced.is_best)
 }

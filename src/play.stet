@@ -61,6 +61,15 @@ pub data Play {
         and appearance.exit.side < sides.size
     }
 
+pub fn Play.appearances_where(self, is_wanted: fn(Appearance) -> Bool) -> List<AppearanceId> {
+  var ids = List<AppearanceId>()
+  for id, appearance in @appearances {
+    if is_wanted(appearance) { ids.push(id) }
+  }
+
+  ids
+}
+
 // Returns each character's time on stage.
 pub fn Play.stage_times(self) -> List<Int> {
   var times = List.filled(@characters.size, 0)

@@ -25,6 +25,14 @@ pub fn solve(puzzle: Puzzle, edit effort: Effort) -> Draft? {
   }
 }
 
+pub type Answer = possible | impossible | unknown
+
+pub fn answer(puzzle: Puzzle, steps: Int) -> Answer {
+  var effort = Effort(steps)
+  draft = solve(puzzle, edit effort) catch _ { return :unknown }
+  if draft is none { :impossible } else { :possible }
+}
+
 type Search {
   draft: Draft,
   trouble: List<Int>,  // This grows each time that a character is found to have no actor.

@@ -4,7 +4,7 @@ import unicode
 import ./clock { show }
 import ./gap { Gap }
 import ./plan { Plan }
-import ./play { ActorId, AppearanceId }
+import ./play { ActorId, AppearanceId, Play }
 
 pub fn write(plan: Plan, is_most_even: Bool) -> Text {
   var sheets: List<Text> = [cast_list(plan), evenness(is_most_even)]
@@ -19,12 +19,7 @@ table evenness(is_most_even: Bool) -> Str {
 }
 
 fn track(plan: Plan, actor: ActorId) -> List<AppearanceId> {
-  var ids = List<AppearanceId>()
-  for id, appearance in plan.play.appearances {
-    if plan.casting[appearance.character] == actor { ids.push(id) }
-  }
-
-  ids
+  plan.play.appearances_where(appearance => plan.casting[appearance.character] == actor)
 }
 
 fn cast_list(plan: Plan) -> Text {
@@ -40,12 +35,7 @@ fn cast_list(plan: Plan) -> Text {
   "== The cast ==\n{unicode.format_table(rows, [:left, :right])}"
 }
 
-fn evening(plan: Plan, actor: ActorId) -> Text {
-  play = plan.play
-  heading = "== {play.actors[actor].name} =="
-  ids = track(plan, actor)
-  if ids.is_empty() { return "{heading}\nNo role tonight.\n" }
-
+pub fn appearance_table(play: Play, ids: [AppearanceId]) -> Text {
   var rows: List<List<Text>> = [["Enter", "From", "Exit", "To", "As", "In", "Scene"]]
   for id in ids {
     appearance = play.appearances[id]
@@ -60,8 +50,17 @@ fn evening(plan: Plan, actor: ActorId) -> Text {
     ])
   }
 
+  unicode.format_table(rows, [:right, :left, :right])
+}
+
+fn evening(plan: Plan, actor: ActorId) -> Text {
+  play = plan.play
+  heading = "== {play.actors[actor].name} =="
+  ids = track(plan, actor)
+  if ids.is_empty() { return "{heading}\nNo role tonight.\n" }
+
   // The backstage lines go in afterward, so that they don't widen the columns.
-  aligned = unicode.format_table(rows, [:right, :left, :right])
+  aligned = appearance_table(play, ids)
   lines = aligned.lines()
   var sheet = "{heading}\n{lines[0]}\n"
   for i, id in ids {

@@ -1,0 +1,93 @@
+// Explains why a play can't be cast.
+import unicode
+import ./clock { show }
+import ./gap { Gap }
+import ./obstacles { Obstacle }
+import ./play { AppearanceId, Play }
+import ./sheets
+
+pub fn write(play: Play, obstacles: [Obstacle]) -> Text {
+  var report = "This company can't cast the play. These scenes are why.\n"
+  for obstacle in obstacles { report += "\n{explain(play, obstacle)}" }
+  report
+}
+
+fn explain(play: Play, obstacle: [AppearanceId]) -> Text {
+  scenes = Set.of(obstacle.map(id => play.scenes[play.appearances[id].scene])).keys()
+  paragraphs = [
+    "== {scenes.join(" + ")} ==\n{sheets.appearance_table(play, obstacle)}",
+    crowds(play, obstacle) + offers(play, obstacle),
+    quick_changes(play, obstacle),
+  ]
+  paragraphs.filter(paragraph => not paragraph.is_empty()).join("\n")
+}
+
+fn in_words(names: [Text]) -> Text {
+  last = names.last() else return ""
+  if names.size == 1 { last } else { "{names[..names.size - 1].join(", ")} and {last}" }
+}
+
+// Says who is on stage together, at each moment when the stage is at its fullest.
+fn crowds(play: Play, obstacle: [AppearanceId]) -> Text {
+  appearances = obstacle.map(id => play.appearances[id])
+  var lines = ""
+  for i, newcomer in appearances {
+    now = newcomer.entrance.at
+    present = appearances[..=i].filter(each => each.exit.at > now)
+    will_grow =
+      appearances.get(i + 1) is some(next) and present.all(each => each.exit.at > next.entrance.at)
+    if present.size < 2 or will_grow { continue }
+
+    names = present.map(each => play.characters[each.character])
+    lines += "At {show(now)}, {names.size} characters are on stage together: {in_words(names)}.\n"
+  }
+
+  lines
+}
+
+// Says who is willing, for each character that not everyone would play.
+fn offers(play: Play, obstacle: [AppearanceId]) -> Text {
+  var lines = ""
+  for role in Set.of(obstacle.map(id => play.appearances[id].character)) {
+    willing = play.actors.filter(actor => actor.will_play(role)).map(actor => actor.name)
+    if willing.is_empty() {
+      lines += "Nobody is willing to play {play.characters[role]}.\n"
+    } else if willing.size < play.actors.size {
+      lines += "Only {in_words(willing)} will play {play.characters[role]}.\n"
+    }
+  }
+
+  lines
+}
+
+// Lists the doublings that an actor couldn't manage alone, with what each would take.
+fn quick_changes(play: Play, obstacle: [AppearanceId]) -> Text {
+  var rows: List<List<Text>> = [["Change and walk", "At", "Gap", "Alone", "With dresser"]]
+  for i, from in obstacle {
+    for to in obstacle[i + 1..] {
+      gap = Gap.between(play, from, to)
+      if gap.length() < 0 or gap.need() == :nobody { continue }
+
+      names = [from, to].map(id => play.characters[play.appearances[id].character])
+      helped = gap.walk + gap.change_helped
+      rows.push([
+        names.join(" to "),
+        show(gap.exit.at),
+        show(gap.length()),
+        show(gap.walk + gap.change_alone),
+        show(helped),
+        if gap.need() == :dresser {
+          "needs the dresser"
+        } else {
+          "{show(helped - gap.length())} short"
+        },
+      ])
+    }
+  }
+
+  if rows.size == 1 {
+    ""
+  } else {
+    unicode.format_table(rows, [:left, :right, :right, :right, :right])
+  }
+}

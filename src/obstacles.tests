@@ -1,0 +1,41 @@
+import ./model
+import ./samples
+
+test "every casting breaks a rule within each obstacle, which has nothing to spare" {
+  for seed in 0..1000 {
+    play = model.small_play(seed)
+    if model.can_be_cast(play) { continue }
+
+    timing = Timing(play)
+    judge = Judge { play, timing, steps: 1_000_000 }
+    obstacles = find(play, timing, judge.steps)
+    expect not obstacles.is_empty()
+    for obstacle in obstacles {
+      blamed = obstacle.map(id => play.appearances[id])
+      for casting in model.every_casting(play) {
+        expect not model.works_where(play, casting, appearance => blamed.has(appearance))
+      }
+
+      for spared in obstacle {
+        expect not judge.rules_out(obstacle.filter(id => id != spared))
+      }
+    }
+  }
+}
+
+test "each crowded scene is named" {
+  play = samples.on_stage("""
+    character Guard: coat
+    character Thief: coat
+    actor Anke: anyone
+    scene One
+      Guard: 0:00 left to 1:00 left
+      Thief: 0:00 left to 1:00 left
+    scene Two
+      Guard: 2:00 left to 3:00 left
+    scene Three
+      Guard: 4:00 left to 5:00 left
+      Thief: 4:00 left to 5:00 left
+    """)
+  expect find(play, Timing(play), 1_000_000) == [[0, 1], [3, 4]]
+}
