@@ -2,15 +2,33 @@
 import unicode
 import ./clock { show }
 import ./gap { Gap }
+import ./hiring { Remedy }
 import ./obstacles { Obstacle }
 import ./play { AppearanceId, Play }
 import ./sheets
 
-pub fn write(play: Play, obstacles: [Obstacle]) -> Text {
+// `hired` is how many of the play's actors came from --hire.
+pub fn write(play: Play, obstacles: [Obstacle], remedy: Remedy, hired: Size) -> Text {
   var report = "This company can't cast the play. These scenes are why.\n"
   for obstacle in obstacles { report += "\n{explain(play, obstacle)}" }
-  report
+  "{report}\n{advice(remedy, hired)}\n"
 }
+
+fn advice(remedy: Remedy, hired: Size) -> Text {
+  match remedy {
+    :hire(count) =>
+      "You need {more_actors(count)}. Run again with --hire {hired + count} for the plan."
+    :hire_at_most(count) =>
+      "You need at most {more_actors(count)}. Run again with --hire {hired + count} for the plan,\n"
+        + "or with a larger --effort to see whether fewer would do."
+    :restage =>
+      "No number of actors would help, since these are characters' own changes and walks.\n"
+        + "With one dresser, they need more time or quicker costumes."
+    :unknown => "It isn't known yet whether more actors would help. Try a larger --effort."
+  }
+}
+
+fn more_actors(count: Size) -> Text { count.with_noun("more actor", "more actors") }
 
 fn explain(play: Play, obstacle: [AppearanceId]) -> Text {
   scenes = Set.of(obstacle.map(id => play.scenes[play.appearances[id].scene])).keys()

@@ -5,6 +5,7 @@ import cli
 import io
 import system
 import ./diagnosis
+import ./hiring
 import ./parser
 import ./planner
 import ./play { Play }
@@ -17,6 +18,7 @@ type EffortLevel = Int where 1 <= it <= 1_000_000
 // Shares a play's roles among a few actors, allowing for costume changes and backstage walks.
 data Options {
   play: cli.FileOrDash,     // the play file, or - for standard input
+  hire: u16 = 0,            // add N actors who will play anyone
   effort: EffortLevel = 1,  // search N times as long before settling or giving up
 }
 
@@ -44,7 +46,12 @@ fn read_play(file: cli.FileOrDash) -> Play {
 }
 
 fn run(options: Options) -> Exit {
-  play = read_play(options.play)
+  written = read_play(options.play)
+  if options.hire > written.characters.size {
+    fail bad_input("--hire asks for more actors than the play has characters")
+  }
+
+  play = hiring.with_hires(written, options.hire)
   verdict = planner.decide(play, options.effort * steps_per_effort) catch _ {
     fail Failure {
       exit: :undecided,
@@ -54,7 +61,8 @@ fn run(options: Options) -> Exit {
 
   (report, exit) = match verdict {
     :cast(plan, is_most_even) => (sheets.write(plan, is_most_even), Exit.cast)
-    :impossible(obstacles) => (diagnosis.write(play, obstacles), Exit.impossible)
+    :impossible(obstacles, remedy) =>
+      (diagnosis.write(play, obstacles, remedy, options.hire), Exit.impossible)
   }
 
   io.with_stdout(add => add(report)) catch e {

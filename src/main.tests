@@ -107,3 +107,42 @@ test "a crowded scene and an unwanted role are each explained" with scenarios {
     expect ran.stdout.contains("Nobody is willing to play Bear.")
   })
 }
+
+test "the advice counts those already hired, and following it gives a plan" with scenarios {
+  with_tool(() => {
+    no_company = """
+      character Guard: coat
+      character Thief: coat
+      scene One
+        Guard: 0:00 left to 1:00 left
+        Thief: 0:00 left to 1:00 left
+      """
+    expect run_on_stage(no_company).stdout.contains("need 2 more actors. Run again with --hire 2 ")
+    expect run_on_stage(no_company, "--hire 1").stdout
+      .contains("need 1 more actor. Run again with --hire 2 ")
+    expect run_on_stage(no_company, "--hire 2").stdout.contains("Hire 2      1:00  Thief\n")
+    expect run_on_stage(no_company, "--hire 3")
+      == refusal("--hire asks for more actors than the play has characters")
+  })
+}
+
+test "nobody is told to hire an actor when it's the dresser who is short" with scenarios {
+  with_tool(() => {
+    ran = run_on_stage("""
+      character Castor: coat
+      character Pollux: coat
+      actor Anke: anyone
+      actor Bo: anyone
+      scene One
+        Castor: 0:00 left to 1:00 left
+        Pollux: 0:00 left to 1:00 left
+        Castor: 1:39 left to 2:00 left, in gown
+        Pollux: 1:39 left to 2:00 left, in gown
+      """)
+    expect ran.exit_code == 1 and not ran.stdout.contains("--hire")
+    expect ran.stdout.contains(
+      "Castor to Castor  1:00  0:39   1:00          0:20  needs the dresser"
+    )
+    expect ran.stdout.contains("No number of actors would help")
+  })
+}

@@ -3,6 +3,7 @@ import ./balance
 import ./dresser
 import ./effort { Effort }
 import ./gap
+import ./hiring { Remedy }
 import ./obstacles { Obstacle }
 import ./plan { Plan }
 import ./play { ActorId, Play }
@@ -10,20 +11,27 @@ import ./puzzle { Puzzle }
 import ./search
 import ./timing { Timing }
 
-pub type Verdict = cast(plan: Plan, is_most_even: Bool) | impossible(List<Obstacle>)
+pub type Verdict =
+  | cast(plan: Plan, is_most_even: Bool)
+  | impossible(obstacles: List<Obstacle>, remedy: Remedy)
 
 // Fails if `steps` aren't enough to tell whether the play can be cast.
 pub fn decide(play: Play, steps: Int) -> Verdict {
   timing = Timing(play)
   puzzle = Puzzle.whole(play, timing)
   var effort = Effort(steps)
-  draft = search.solve(puzzle, edit effort) else {
-    // Explaining takes many searches, so each gets less.
-    return :impossible(obstacles.find(play, timing, steps / 20))
-  }
-
+  draft = search.solve(puzzle, edit effort) else return diagnose(play, timing, steps)
   balanced = balance.even_out(draft, steps)
   :cast(dress(play, balanced.casting, steps), balanced.is_best)
+}
+
+fn diagnose(play: Play, timing: Timing, steps: Int) -> Verdict {
+  share = steps / 20  // Explaining takes many searches, so each gets less.
+  remedy = hiring.remedy(play, timing, share)
+
+  // If hiring can't help, the scenes to show are those that would defeat any company.
+  company = hiring.with_hires(play, if remedy == :restage { play.characters.size } else { 0 })
+  :impossible(obstacles.find(company, timing, share), remedy)
 }
 
 fn dress(play: Play, casting: [ActorId], steps: Int) -> Plan {

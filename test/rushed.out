@@ -13,3 +13,5 @@ Only Anke will play Queen.
 Change and walk    At   Gap  Alone  With dresser
 Guard to Queen   4:00  1:04   2:20          1:05  0:01 short
 Thief to Queen   4:30  0:34   1:50          0:35  0:01 short
+
+You need 1 more actor. Run again with --hire 1 for the plan.

@@ -1,0 +1,54 @@
+// Works out how many more actors a play needs.
+import ./play { Actor, Play }
+import ./puzzle { Puzzle }
+import ./search { Answer }
+import ./timing { Timing }
+
+pub type Remedy =
+  | hire(Size)          // This many are enough, and no fewer are.
+  | hire_at_most(Size)  // This many are enough, but the search gave up on one fewer.
+  | restage             // No number of actors is enough.
+  | unknown
+
+// Returns the play with more actors, who will play anyone.
+pub fn with_hires(play: Play, count: Size) -> Play {
+  var actors = copy play.actors, number = 0
+  while actors.size < play.actors.size + count {
+    number += 1
+    name = "Hire {number}"
+    if not actors.any(actor => actor.name == name) {
+      actors.push(Actor { name, willing: :anyone_but([]) })
+    }
+  }
+
+  Play { ..play, actors }
+}
+
+// The play has to be one that its company can't cast. `steps` is the effort for each search.
+pub fn remedy(play: Play, timing: Timing, steps: Int) -> Remedy {
+  var enough = play.characters.size
+  match try_hiring(play, timing, enough, steps) {
+    :possible => {}
+    :impossible => return :restage
+    :unknown => return :unknown
+  }
+
+  var too_few = 0, is_sure = true
+  while enough - too_few > 1 {
+    count = (too_few + enough) / 2
+    answer = try_hiring(play, timing, count, steps)
+    if answer == :possible {
+      enough = count
+    } else {
+      too_few = count
+      is_sure = answer == :impossible
+    }
+  }
+
+  if is_sure { :hire(enough) } else { :hire_at_most(enough) }
+}
+
+fn try_hiring(play: Play, timing: Timing, count: Size, steps: Int) -> Answer {
+  larger = with_hires(play, count)
+  search.answer(Puzzle.whole(larger, timing), steps)
+}

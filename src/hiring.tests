@@ -1,0 +1,28 @@
+import ./model
+
+test "the hires are enough, and one fewer wouldn't be" {
+  for seed in 0..200 {
+    play = model.small_play(seed)
+    if model.can_be_cast(play) { continue }
+
+    found = remedy(play, Timing(play), 1_000_000)
+    if found is :hire(count) {
+      expect model.can_be_cast(with_hires(play, count))
+      expect not model.can_be_cast(with_hires(play, count - 1))
+    } else {
+      // The hires will play anyone, so the company's own actors add nothing to them.
+      expect found == :restage
+      expect not model.can_be_cast(with_hires(Play { ..play, actors: [] }, play.characters.size))
+    }
+  }
+}
+
+test "with no effort, no number is promised" (seed: Int) {
+  play = Play { ..model.small_play(seed), actors: [] }
+  expect remedy(play, Timing(play), 0) == :unknown
+}
+
+test "later hires get new names" {
+  play = Play { ..model.small_play(0), actors: [] }
+  expect with_hires(with_hires(play, 1), 1).actors.map(actor => actor.name) == ["Hire 1", "Hire 2"]
+}
