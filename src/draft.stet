@@ -3,7 +3,7 @@ import ./dresser
 import ./effort { Effort }
 import ./gap { Gap }
 import ./plan { Casting }
-import ./play { ActorId, CharacterId }
+import ./play { Actor, ActorId, CharacterId }
 import ./puzzle { Puzzle }
 import ./timing { Pinch }
 
@@ -19,16 +19,26 @@ pub type Draft {
   twins: List<ActorId?>,
 }
 
-pub fn Draft.new(puzzle: Puzzle) -> Draft {
+pub fn Draft.new(puzzle: Puzzle) -> Draft { Draft.for_actors(puzzle, puzzle.play.actors) }
+
+// Starts a draft as if every actor would play anyone.
+pub fn Draft.all_willing(puzzle: Puzzle) -> Draft {
+  actors = puzzle.play.actors.map(actor => Actor { ..actor, willing: :anyone_but([]) })
+  Draft.for_actors(puzzle, actors)
+}
+
+fn Draft.for_actors(puzzle: Puzzle, actors: [Actor]) -> Draft {
+  from puzzle
+
   play = puzzle.play
-  offers = play.actors.map(actor => puzzle.roles.filter(role => actor.will_play(role)))
+  offers = actors.map(actor => puzzle.roles.filter(role => actor.will_play(role)))
   Draft {
     puzzle,
     stage_times: play.stage_times(),
-    loads: List.filled(play.actors.size, 0),
+    loads: List.filled(actors.size, 0),
     actor_of: List.filled(play.characters.size, none),
     objections: List.filled_by(play.characters.size, role => {
-      play.actors.map(actor => Int(not actor.will_play(role) or puzzle.rivals[role].has(role)))
+      actors.map(actor => Int(not actor.will_play(role) or puzzle.rivals[role].has(role)))
     }),
     twins: List.filled_by(offers.size, actor => {
       offers[..actor].find_last_where(offer => offer == offers[actor])

@@ -10,18 +10,24 @@ pub fn solve(puzzle: Puzzle, edit effort: Effort) -> Draft? {
   from puzzle
 
   if crowd.outnumbers_actors(puzzle) { return none }
-  var search = Search { draft: Draft(puzzle), trouble: List.filled(puzzle.play.characters.size, 1) }
+  var search = Search(Draft(puzzle))
+
+  // If the timing alone defeats the company, that's far quicker to show with actors who are all
+  // alike, since it doesn't matter then which of them gets which track.
+  var easier = Search(Draft.all_willing(puzzle)), easier_outcome = Outcome.start_again
 
   // Each new start casts the troublesome roles sooner. Otherwise a knot in the last act would be
   // met again for each way to cast the first.
   var patience = 20
   loop {
-    search.dead_ends_left = patience
-    match search.descend(edit effort) {
+    match search.start(patience, edit effort) {
       :solved => return search.draft
       :impossible => return none
-      :start_again => patience += patience / 4
+      :start_again => patience *= 2
     }
+
+    if easier_outcome == :start_again { easier_outcome = easier.start(patience, edit effort) }
+    if easier_outcome == :impossible { return none }
   }
 }
 
@@ -40,6 +46,15 @@ type Search {
 }
 
 type Outcome = solved | impossible | start_again
+
+fn Search.new(take draft: Draft) -> Search {
+  Search { trouble: List.filled(draft.puzzle.play.characters.size, 1), draft }
+}
+
+fn Search.start(edit self, dead_ends: Int, edit effort: Effort) -> Outcome {
+  @dead_ends_left = dead_ends
+  @descend(edit effort)
+}
 
 // Leaves the draft as it was, unless it's solved.
 fn Search.descend(edit self, edit effort: Effort) -> Outcome {

@@ -6,7 +6,7 @@ import ./timing { Timing }
 
 fn cast(play: Play) -> Casting? {
   puzzle = Puzzle.whole(play, Timing(play))
-  var effort = Effort(10_000_000)
+  var effort = Effort(100_000_000)
   (try solve(puzzle, edit effort)).casting()
 }
 
@@ -76,4 +76,20 @@ test "a crowd that's one too many is refused without trying every order" {
 
   for n in 0..20 { lines += "actor {n}: anyone but Extra {n}\n" }
   expect (cast(samples.on_stage(lines)) is none) == (size == 21)
+}
+
+// Each family meets the next, in a ring of five. No crowd is larger than eight, but an actor can
+// serve only two families, so the twenty characters need ten.
+test "a shortage that no one crowd shows is found, though every actor's wishes differ" {
+  actor_count = each(9, 10)
+  var lines = "scene One\n"
+  for n in 0..20 {
+    lines += "character Cousin {n}: coat\n"
+    for meeting in [n / 4, (n / 4 + 1) % 5] {
+      lines += "  Cousin {n}: {meeting}:00 left to {meeting}:30 left\n"
+    }
+  }
+
+  for n in 0..actor_count { lines += "actor {n}: anyone but Cousin {n}\n" }
+  expect (cast(samples.on_stage(lines)) is none) == (actor_count == 9)
 }
