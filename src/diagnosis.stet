@@ -9,7 +9,7 @@ import ./sheets
 
 // `hired` is how many of the play's actors came from --hire.
 pub fn write(play: Play, obstacles: [Obstacle], remedy: Remedy, hired: Size) -> Text {
-  var report = "This company can't cast the play. These scenes are why.\n"
+  var report = "The play can't be cast with {play.actors.size.with_noun("actor", "actors")}. These scenes are why.\n"
   for obstacle in obstacles { report += "\n{explain(play, obstacle)}" }
   "{report}\n{advice(remedy, hired)}\n"
 }
@@ -63,15 +63,20 @@ fn crowds(play: Play, obstacle: [AppearanceId]) -> Text {
   lines
 }
 
-// Says who is willing, for each character that not everyone would play.
+// Says who is willing, for the characters that not everyone would play.
 fn offers(play: Play, obstacle: [AppearanceId]) -> Text {
-  var lines = ""
+  var roles_by_willing = Map<List<Text>, List<Text>>()
   for role in Set.of(obstacle.map(id => play.appearances[id].character)) {
     willing = play.actors.filter(actor => actor.will_play(role)).map(actor => actor.name)
+    roles_by_willing.get_or_insert(willing, []).push(play.characters[role])
+  }
+
+  var lines = ""
+  for willing, roles in roles_by_willing {
     if willing.is_empty() {
-      lines += "Nobody is willing to play {play.characters[role]}.\n"
+      lines += "Nobody is willing to play {in_words(roles)}.\n"
     } else if willing.size < play.actors.size {
-      lines += "Only {in_words(willing)} will play {play.characters[role]}.\n"
+      lines += "Only {in_words(willing)} will play {in_words(roles)}.\n"
     }
   }
 

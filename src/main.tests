@@ -146,3 +146,18 @@ test "nobody is told to hire an actor when it's the dresser who is short" with s
     expect ran.stdout.contains("No number of actors would help")
   })
 }
+
+test "roles that wait on the same few actors are named together" with scenarios {
+  with_tool(() => {
+    ran = run_on_stage("""
+      character Guard: coat
+      character Thief: coat
+      actor Anke: anyone
+      actor Bo: anyone but Guard, Thief
+      scene One
+        Guard: 0:00 left to 1:00 left
+        Thief: 0:00 left to 1:00 left
+      """)
+    expect ran.stdout.contains("Only Anke will play Guard and Thief.")
+  })
+}

@@ -1,4 +1,4 @@
-This company can't cast the play. These scenes are why.
+The play can't be cast with 2 actors. These scenes are why.
 
 == The gate + The ball ==
 Enter  From   Exit  To     As     In    Scene
