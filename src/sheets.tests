@@ -1,0 +1,113 @@
+// The proofs stop at the plan. These tests follow the printed sheets with a stopwatch, as the
+// company would.
+import ./hiring
+import ./model
+import ./parser
+import ./planner
+
+fn seconds(text: Str) -> Int {
+  clock.parse(text.trim_chars(ascii_set("()"))) else panic("a time")
+}
+
+fn cells(line: Str) -> List<Str> {
+  line.split_text("  ").map(cell => cell.trim()).filter(cell => not cell.is_empty())
+}
+
+// Returns a sheet's lines, after its column headings.
+fn sheet(printed: Str, name: Str) -> List<Str> {
+  from printed
+
+  (_, some(rest)) = printed.cut_text("== {name} ==\n") else panic("everyone has a sheet")
+  copy rest.cut_text("\n\n").0.lines()[1..]
+}
+
+fn walk(play: Play, from: Str, to: Str) -> Int {
+  play.walks[play.sides.find(from) else panic("a side")][play.sides.find(to) else panic("a side")]
+}
+
+fn change_time(play: Play, worn: Str, next: Str, is_helped: Bool) -> Int {
+  off = play.costumes.first_where(costume => costume.name == worn) else panic("a costume")
+  on = play.costumes.first_where(costume => costume.name == next) else panic("a costume")
+  if is_helped { off.helped.off + on.helped.on } else { off.alone.off + on.alone.on }
+}
+
+// Takes each step of a gap in turn, and notes any meeting with the dresser.
+fn follow_gap(play: Play, lines: [Str], actor: Str, edit meetings: List<Text>) {
+  [_, _, exit, exit_side, _, worn, _] = cells(lines[0]) else panic("an appearance")
+  [entrance, entrance_side, _, _, _, next, _] = cells(lines[2]) else panic("an appearance")
+  var now = seconds(exit), side = exit_side, costume = worn
+  for step in lines[1].trim().trim_prefix(">").split(',') {
+    match step.words().list() {
+      ["walk", "to", to, length] => {
+        expect seconds(length) == walk(play, side, to)
+        (now, side) = (now + seconds(length), to)
+      }
+      ["change", length] => {
+        expect seconds(length) == change_time(play, worn, next, false)
+        (now, costume) = (now + seconds(length), next)
+      }
+      ["change", "WITH", "THE", "DRESSER", "at", place, start, "to", end] => {
+        expect place == side and now <= seconds(start)
+        expect seconds(end) - seconds(start) == change_time(play, worn, next, true)
+        meetings.push("{seconds(start)} {seconds(end)} {side} {actor} {worn} to {next}")
+        (now, costume) = (seconds(end), next)
+      }
+      [spare, "to", "spare"] => now += seconds(spare)
+      else => panic("a step")
+    }
+  }
+
+  expect now == seconds(entrance) and side == entrance_side and costume == next
+}
+
+fn rehearse(play: Play, printed: Str) {
+  var played = List<Text>(), meetings = List<Text>(), owners = Map<Text, Text>()
+  for actor in play.actors {
+    lines = sheet(printed, actor.name)
+    for at in 0..lines.size by 2 {
+      row = cells(lines[at])
+      played.push(row[..6].join(" "))
+      expect owners.get_or_insert(row[4], actor.name) == actor.name
+      if at > 0 {
+        follow_gap(play, lines[at - 2..=at], actor.name, edit meetings)
+      }
+    }
+  }
+
+  written = play.appearances.map(each => {
+    "{show(each.entrance.at)} {play.sides[each.entrance.side]} "
+      + "{show(each.exit.at)} {play.sides[each.exit.side]} "
+      + "{play.characters[each.character]} {play.costumes[each.costume].name}"
+  })
+
+  expect played.sorted() == written.sorted()
+
+  rows = sheet(printed, "The dresser").map(line => cells(line))
+  for i in 1..rows.size {
+    expect seconds(rows[i - 1][1]) + walk(play, rows[i - 1][2], rows[i][2]) <= seconds(rows[i][0])
+  }
+
+  calls = rows.map(row => "{seconds(row[0])} {seconds(row[1])} {row[2..5].join(" ")}")
+  expect calls.sorted() == meetings.sorted()
+}
+
+test "the sheets for small plays can be followed to the second" {
+  var rehearsed = 0
+  for seed in 0..500 {
+    play = hiring.with_hires(model.small_play(seed), 1)
+    :cast(plan, is_most_even) = planner.decide(play, 1_000_000) else continue
+    rehearse(play, write(plan, is_most_even))
+    rehearsed += 1
+  }
+
+  expect rehearsed > 200
+}
+
+const ringbahn: [u8] = embed "../examples/ringbahn.play"
+
+test "so can the sheets for thirty-one characters and six actors" {
+  play = parser.parse(ringbahn.utf8_lossy())
+  expect play.characters.size == 31 and play.actors.size == 6
+  :cast(plan, is_most_even) = planner.decide(play, 10_000_000) else panic("it can be cast")
+  rehearse(play, write(plan, is_most_even))
+}
