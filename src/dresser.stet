@@ -7,8 +7,28 @@ import ./play { SideId, Walks }
 
 // Returns a call for each gap, in order of time, or none if no dresser could make them all.
 pub fn schedule(walks: Walks, gaps: [Gap], edit effort: Effort) -> List<Call>? {
-  var round = Round { walks, gaps: gaps.sorted_by(gap => (latest_start(gap), gap.to)) }
-  if round.finish(edit effort) { round.calls } else { none }
+  var calls = List<Call>()
+  for rush in rushes(walks, gaps) {
+    var round = Round { walks, gaps: rush.sorted_by(gap => (latest_start(gap), gap.to)) }
+    if not round.finish(edit effort) { return none }
+    calls.extend(round.calls)
+  }
+
+  calls
+}
+
+// Splits the gaps at each lull in which the dresser could walk anywhere. What's decided in one rush
+// then has no effect on the next.
+fn rushes(walks: Walks, gaps: [Gap]) -> List<List<Gap>> {
+  longest_walk = walks.filter_map(row => row.max()).max() else panic("a stage has a side")
+  var groups = List<List<Gap>>(), busy_until = 0
+  for gap in gaps.sorted_by(each => each.exit.at) {
+    if gap.exit.at >= busy_until { groups.push([]) }
+    groups[groups.size - 1].push(gap)
+    busy_until = max(busy_until, gap.entrance.at + longest_walk)
+  }
+
+  groups
 }
 
 fn latest_start(gap: Gap) -> Int { gap.entrance.at - gap.change_helped }

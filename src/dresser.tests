@@ -48,6 +48,12 @@ test "a less urgent change goes first while the urgent one's actor is on stage" 
     == "#2 side 0 at 0, #1 side 0 at 25"
 }
 
+test "a long evening of separate changes takes little effort" {
+  expect round_for(
+    List.filled_by(2000, id => change(id, (50 * id, id % 2), (50 * id + 20, id % 2)))
+  ) is not none
+}
+
 test "running out of effort isn't mistaken for a no" {
   expect round_for(List.filled_by(30, id => change(id, (0, 0), (599, 0)))) fails OutOfEffort {}
 }
