@@ -51,7 +51,7 @@ type Round {
 // Tries every order and side for the gaps that are left. Serving the most urgent first isn't always
 // right, since that actor may still be on stage, or across it.
 fn Round.finish(edit self, edit effort: Effort) -> Bool {
-  effort.spend(@gaps.size + 100)
+  effort.spend(@gaps.size)
   waiting = @served.complement(@gaps.size).list()
   most_urgent = waiting.first() else return true
   for index in waiting {
@@ -67,7 +67,11 @@ fn Round.finish(edit self, edit effort: Effort) -> Bool {
   false
 }
 
+// Most of this is for looking up the dead ends.
+const steps_per_call = 200
+
 fn Round.finish_after(edit self, index: Size, call: Call, edit effort: Effort) -> Bool {
+  effort.spend(steps_per_call)
   @served.add(index)
   @calls.push(call)
   state = (copy @served.key(), call.side)

@@ -1,0 +1,61 @@
+#!/bin/sh
+# Runs the built program, $PROGRAM, on a play far larger than any real one.
+set -eu
+
+expect_exit() {
+  wanted=$1
+  shift
+  code=0
+  "$PROGRAM" "$@" > out 2> err || code=$?
+  [ "$code" = "$wanted" ] || { echo "$*: expected exit code $wanted, but got $code: $(cat err)"; exit 1; }
+}
+
+expect_count() {
+  found=$(grep -c -- "$2" out || true)
+  [ "$found" = "$1" ] || { echo "expected $1 lines with '$2', but found $found"; exit 1; }
+}
+
+# Prints a play of 300 characters and 200 scenes, with ten characters in each scene, for $1 actors.
+epic() {
+  awk -v actors="$1" 'BEGIN {
+    print "sides left, right\nwalk left to right: 0:30"
+    for (c = 0; c < 300; c++) {
+      print "costume k" c ": on 1:00 off 0:40, with dresser on 0:03 off 0:02"
+      print "character C" c ": k" c
+    }
+    for (a = 0; a < actors; a++) print "actor A" a ": anyone but C" a
+    for (s = 0; s < 200; s++) {
+      print "scene Scene " s
+      for (i = 0; i < 10; i++) {
+        printf "  C%d: %d:00 left to %d:%02d right\n", (s * 10 + i) % 300, s * 5, s * 5 + 3, (s + i * i) % 30
+      }
+    }
+  }'
+}
+
+epic 20 > epic.play
+expect_exit 0 epic.play
+expect_count 2000 ' Scene [0-9]'
+
+epic 8 > short.play
+expect_exit 1 short.play
+expect_count 200 '^== Scene '
+expect_count 1 '^You need 2 more actors'
+
+# The dresser now has all ten actors to change between each scene and the next.
+expect_exit 0 short.play --hire 2
+expect_count 1990 'WITH THE DRESSER'
+
+# Thirty changes of 20 seconds don't fit in 9:59, but the search can only learn that by trying them.
+awk 'BEGIN {
+  print "sides left\nscene Finale"
+  for (k = 0; k < 2; k++) print "costume k" k ": on 9:00 off 9:00, with dresser on 0:10 off 0:10"
+  for (c = 0; c < 30; c++) {
+    print "character C" c ": k0\nactor A" c ": C" c
+    print "  C" c ": 0:00 left to 1:00 left\n  C" c ": 10:59 left to 12:00 left, in k1"
+  }
+}' > chorus.play
+expect_exit 4 chorus.play
+grep -q 'there may be one' err
+
+expect_exit 2 missing.play
