@@ -15,3 +15,12 @@ SPEC.md is a brief, so these were decided without the owner. Each answer affects
 3. Every gap between an exit and that actor's next entrance covers the costume change and the backstage walk, to the second.
 4. The dresser helps one person at a time, and has time to walk from one to the next.
 5. We're never told to hire someone if we could have managed, and the scenes that get the blame really can't be cast.
+
+## Other rules
+- The dresser first covers every change that can't be made alone. Free time then goes to changes with under a minute to spare, tightest first, if that gets the actor ready sooner and delays no other call.
+- No margin is added. A gap with 0:00 to spare is allowed, even between two characters who share a costume.
+- A character's own exit and return need the walk and any change, just as two roles do.
+- If no number of hires would help, only the scenes that cause that are shown.
+- A character who never comes on stage, or is on stage twice at once, is a mistake in the file. A file with no actors isn't, and gets told how many it needs.
+- `--hire` can't exceed the number of characters.
+- The same file and options always give the same output.
