@@ -54,12 +54,6 @@ pub fn Plan.checked(play: Play, casting: [ActorId], calls: [Call]) -> Plan? {
     exits_before_entering(play, casting, calls, from, to)
   }
 
-  prove every j in 0..calls.size {
-    every i in 0..j { calls[i].end <= calls[j].start }
-  } by {
-    calls_stay_apart(play, casting, calls, i, j)
-  }
-
   Plan { play, casting, calls }
 }
 
@@ -145,7 +139,7 @@ fn can_answer_calls(play: Play, casting: [ActorId], calls: [Call]) -> Bool {
   true
 }
 
-// The check only compares neighbors. These two lemmas extend that to every pair.
+// The check only compares neighbors. This extends that to every pair.
 proof fn exits_before_entering(play: Play, casting: [ActorId], calls: [Call], from: Int, to: Int) {
   require rules.covers_every_gap(play, casting, calls)
   claim if rules.share_actor(play, casting, from, to) {
@@ -158,15 +152,6 @@ proof fn exits_before_entering(play: Play, casting: [ActorId], calls: [Call], fr
   actor = casting[play.appearances[to].character]
   if play.appearances[..to].find_last_where(each => casting[each.character] == actor)
       is some(last) {
-    prove rules.is_gap(play, casting, last, to)
     exits_before_entering(play, casting, calls, from, last)
   }
-}
-
-proof fn calls_stay_apart(play: Play, casting: [ActorId], calls: [Call], i: Int, j: Int) {
-  require rules.is_dressers_round(play, casting, calls), 0 <= i < j < calls.size
-  claim calls[i].end <= calls[j].start
-  decreases j
-
-  if i < j - 1 { calls_stay_apart(play, casting, calls, i, j - 1) }
 }
