@@ -90,7 +90,7 @@ If the Queen enters six seconds sooner, it no longer works:
 
     You need 1 more actor. Run again with --hire 1 for the plan.
 
-Each section lists only the appearances that make the trouble. A scene can have a second problem, which shows once the first is mended.
+Each section is pared down to the appearances that make the trouble, as far as the effort allows. A second problem in the same scene, or one that's very hard to pin down, may only show once the others are mended.
 
 ## How sure it is
 **Checked on every run, by a check that's proved.** The search only proposes a plan. The check is proved to accept just the plans that keep these rules (src/plan.stet and src/rules.stet), and the program stops rather than print any other.
@@ -100,6 +100,6 @@ Each section lists only the appearances that make the trouble. A scene can have 
 - The dresser helps one person at a time, and has time to walk to the next.
 
 **Only tested.**
-- That a casting is found if there is one, that the blamed scenes can't be cast, that the number of hires is the least, and that a casting called the most even is so. These are compared with trying every casting, on hundreds or thousands of small plays. When a search is cut short, the output says what's left in doubt.
+- That a casting is found if there is one, that the blamed scenes can't be cast, that the number of hires is the least, and that a casting called the most even is so. These are compared with trying every casting, on hundreds or thousands of small plays. If the number of hires or the evenness is left in doubt, the output says so.
 - That the dresser's free time goes to the tightest changes.
 - Reading the play file, and printing the sheets. A test follows the printed sheets with a stopwatch.

@@ -9,7 +9,8 @@ import ./sheets
 
 // `hired` is how many of the play's actors came from --hire.
 pub fn write(play: Play, obstacles: [Obstacle], remedy: Remedy, hired: Size) -> Text {
-  var report = "The play can't be cast with {play.actors.size.with_noun("actor", "actors")}. These scenes are why.\n"
+  company = play.actors.size.with_noun("actor", "actors")
+  var report = "The play can't be cast with {company}. These scenes are why.\n"
   for obstacle in obstacles { report += "\n{explain(play, obstacle)}" }
   "{report}\n{advice(remedy, hired)}\n"
 }
@@ -23,7 +24,7 @@ fn advice(remedy: Remedy, hired: Size) -> Text {
         + "or with a larger --effort to see whether fewer would do."
     :restage =>
       "No number of actors would help, since these are characters' own changes and walks.\n"
-        + "With one dresser, they need more time or quicker costumes."
+        + "Give them more time or quicker costumes, and run again to check the rest of the play."
     :unknown => "It isn't known yet whether more actors would help. Try a larger --effort."
   }
 }
