@@ -195,7 +195,7 @@ fn Parser.read_appearance(edit self, text: Str) {
 // A walk that's left out is never taken to be instant, since that would hide an impossible cross.
 fn Parser.all_walks(self) -> Walks {
   names = @sides.spellings
-  var walks: Walks = []
+  var walks = List<List<Seconds>>()
   for from, first in names {
     var row = List<Seconds>()
     for to, second in names {
@@ -211,9 +211,22 @@ fn Parser.all_walks(self) -> Walks {
   walks
 }
 
-fn refuse_shortcuts(walks: Walks, names: [Text]) {
+fn refuse_shortcuts(walks: [List<Seconds>], names: [Text]) {
+  require walks.size == names.size, every row in walks { row.size == walks.size }
+  claim succeeds == play.has_no_shortcut(walks)
+
   for from, first in names {
+    invariant every a in 0..from {
+      every b in 0..walks.size {
+        every c in 0..walks.size { walks[a][b] <= walks[a][c] + walks[c][b] }
+      }
+    }
+
     for to, second in names {
+      invariant every b in 0..to {
+        every c in 0..walks.size { walks[from][b] <= walks[from][c] + walks[c][b] }
+      }
+
       for via, third in names {
         detour = walks[from][via] + walks[via][to]
         if detour >= walks[from][to] { continue }

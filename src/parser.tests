@@ -129,3 +129,14 @@ test "a damaged file never causes a panic" (position: u16, new_byte: u8?) {
   if new_byte is some(byte) { input[index] = byte } else { input.truncate(index) }
   _ = parse(input.utf8_lossy()) catch mistake { expect not mistake.message.is_empty() }
 }
+
+test "each walk is refused just when it's slower than the other two together" {
+  (a, b, c) = (each(0..4), each(0..4), each(0..4))
+  text = sample.replace("0:40", "0:0{a}")
+    + "\nsides pit\nwalk left to pit: 0:0{b}\nwalk pit to right: 0:0{c}"
+  if 2 * max(a, max(b, c)) <= a + b + c {
+    expect parse(text).walks == [[0, a, b], [a, 0, c], [b, c, 0]]
+  } else {
+    expect parse(text) fails Mistake { line: none, .. }
+  }
+}

@@ -9,9 +9,21 @@ pub type ActorId = Size
 pub type SceneId = Size
 pub type AppearanceId = Size
 
-// The backstage walk from each side to each side. No detour is quicker, which the search relies on:
-// it takes for granted that one more call never makes the dresser's round easier.
+// The backstage walk from each side to each side. The search relies on there being no shortcut: it
+// takes for granted that one more call never makes the dresser's round easier.
 pub type Walks = List<List<Seconds>>
+  where every side, row in it { row.size == it.size and row[side] == 0 }, has_no_shortcut(it)
+
+// Going round by a third side is never quicker than the walk itself.
+pub fn has_no_shortcut(walks: [List<Seconds>]) -> Bool {
+  require every row in walks { row.size == walks.size }
+
+  every from in 0..walks.size {
+    every to in 0..walks.size {
+      every via in 0..walks.size { walks[from][to] <= walks[from][via] + walks[via][to] }
+    }
+  }
+}
 
 // How long a costume takes to put on and to take off.
 pub data Pace { on: Seconds, off: Seconds }
@@ -51,7 +63,6 @@ pub data Play {
   appearances: List<Appearance>,
 }
   where walks.size == sides.size,
-    every side, row in walks { row.size == sides.size and row[side] == 0 },
     every i in 1..appearances.size { appearances[i - 1].entrance.at <= appearances[i].entrance.at },
     every appearance in appearances {
       appearance.character < characters.size
