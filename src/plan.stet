@@ -29,6 +29,14 @@ pub type Plan {
   claim every j in 0..@calls.size {
     every i in 0..j { @calls[i].end <= @calls[j].start }
   }
+  // An actor is never due with the dresser while they're on stage, in any of their roles.
+  claim every call in @calls {
+    every appearance in @play.appearances {
+      if @casting[appearance.character] == @casting[@play.appearances[call.to].character] {
+        appearance.exit.at <= call.start or call.end <= appearance.entrance.at
+      }
+    }
+  }
 
 // Returns none if the proposal breaks a rule.
 pub fn Plan.checked(play: Play, casting: [ActorId], calls: [Call]) -> Plan? {
@@ -97,6 +105,7 @@ fn manages_with_help(play: Play, call: Call) -> Bool {
 
   before = play.appearances.get(call.from) else return false
   after = play.appearances.get(call.to) else return false
+  if before.costume == after.costume { return false }
   if call.side != before.exit.side and call.side != after.entrance.side { return false }
 
   needed = play.costumes[before.costume].helped.off + play.costumes[after.costume].helped.on
@@ -126,9 +135,10 @@ fn can_answer_calls(play: Play, casting: [ActorId], calls: [Call]) -> Bool {
   require casting.size == play.characters.size
   claim result == rules.is_dressers_round(play, casting, calls)
 
-  for call in calls {
+  for i, call in calls {
     if not manages_with_help(play, call) { return false }
     if previous(play, casting, call.to) != call.from { return false }
+    if calls[..i].any(earlier => earlier.to == call.to) { return false }
   }
 
   for i in 1..calls.size {

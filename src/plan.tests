@@ -65,3 +65,30 @@ test "the dresser needs time to walk between calls, and isn't called for nothing
   expect passes(play, [0, 1, 0, 1], [first, second]) == (start == 110)
   expect not passes(play, [0, 1, 1, 0], [first])
 }
+
+test "a change has only one call, though there's time for two" {
+  play = guard_then_queen("5:00 left")
+  first = Call { from: 0, to: 1, side: 0, start: 60, end: 80 }
+  second = Call { ..first, start: 80, end: 100 }
+  expect passes(play, [0, 0], [first]) and passes(play, [0, 0], [second])
+  expect not passes(play, [0, 0], [first, second])
+}
+
+test "the dresser isn't called if the costume stays the same" {
+  costume = each("coat", "gown")
+  play = samples.on_stage("""
+    character Guard: coat
+    actor Anke: anyone
+    scene One
+      Guard: 0:00 left to 1:00 left
+      Guard: 5:00 left to 6:00 left, in {costume}
+    """)
+  call = Call { from: 0, to: 1, side: 0, start: 60, end: 80 }
+  expect passes(play, [0], [call]) == (costume == "gown")
+}
+
+test "a call that isn't needed still has to fit its gap" {
+  call = Call { from: 0, to: 1, side: 0, start: 60, end: 80 }
+  wrong = each(Call { ..call, end: 79 }, Call { ..call, from: 2 }, Call { ..call, to: 2 })
+  expect not passes(guard_then_queen("5:00 left"), [0, 0], [wrong])
+}

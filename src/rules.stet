@@ -43,12 +43,14 @@ pub spec fn fits_alone(play: Play, from: Int, to: Int) -> Bool {
   before.exit.at + change + play.walks[before.exit.side][after.entrance.side] <= after.entrance.at
 }
 
-// There's time to get to the dresser, to change with help, and to get to the entrance.
+// There's a change to help with, and time to get to the dresser, to make it, and to get to the
+// entrance.
 pub spec fn fits_with_help(play: Play, call: Call) -> Bool {
   before = play.appearances.get(call.from) else return false
   after = play.appearances.get(call.to) else return false
   change = play.costumes[before.costume].helped.off + play.costumes[after.costume].helped.on
-  (call.side == before.exit.side or call.side == after.entrance.side)
+  before.costume != after.costume
+    and (call.side == before.exit.side or call.side == after.entrance.side)
     and before.exit.at + play.walks[before.exit.side][call.side] <= call.start
     and call.start + change == call.end
     and call.end + play.walks[call.side][after.entrance.side] <= after.entrance.at
@@ -76,9 +78,14 @@ pub spec fn dresser_arrives(play: Play, call: Call, next: Call) -> Bool {
     and call.end + play.walks[call.side][next.side] <= next.start
 }
 
-// Each call is for a change that really happens, and the dresser can get to them all.
+// Each call is for a change that really happens, no change has two, and the dresser can get to them
+// all.
 pub spec fn is_dressers_round(play: Play, casting: [ActorId], calls: [Call]) -> Bool {
   (every call in calls {
     is_gap(play, casting, call.from, call.to) and fits_with_help(play, call)
-  }) and every i in 1..calls.size { dresser_arrives(play, calls[i - 1], calls[i]) }
+  })
+    and (every j in 0..calls.size {
+      every i in 0..j { calls[i].to != calls[j].to }
+    })
+    and every i in 1..calls.size { dresser_arrives(play, calls[i - 1], calls[i]) }
 }
