@@ -20,15 +20,48 @@ pub fn schedule(walks: Walks, gaps: [Gap], edit effort: Effort) -> List<Call>? {
 // Splits the gaps at each lull in which the dresser could walk anywhere. What's decided in one rush
 // then has no effect on the next.
 fn rushes(walks: Walks, gaps: [Gap]) -> List<List<Gap>> {
+  claim is_permutation(result.flat_map(rush => rush), gaps)
+  claim every row in walks {
+    every walk in row { are_apart(result, walk) }
+  }
+
   longest_walk = walks.filter_map(row => row.max()).max() else panic("a stage has a side")
+  in_order = gaps.sorted_by(gap => gap.exit.at)
   var groups = List<List<Gap>>(), busy_until = 0
-  for gap in gaps.sorted_by(each => each.exit.at) {
+  for at, gap in in_order {
+    invariant groups.flat_map(rush => rush) == in_order[..at]
+    invariant are_apart(groups, longest_walk)
+    invariant every rush in groups {
+      every done in rush { done.entrance.at + longest_walk <= busy_until }
+    }
+
+    invariant every i in 0..groups.size - 1 {
+      every done in groups[i] {
+        every k in at..in_order.size { done.entrance.at + longest_walk <= in_order[k].exit.at }
+      }
+    }
+
     if gap.exit.at >= busy_until { groups.push([]) }
     groups[groups.size - 1].push(gap)
     busy_until = max(busy_until, gap.entrance.at + longest_walk)
   }
 
+  prove every row in walks {
+    every walk in row { walk <= longest_walk }
+  }
+
   groups
+}
+
+// Every gap of a rush is over at least `lull` seconds before any gap of a later one begins.
+spec fn are_apart(groups: [List<Gap>], lull: Int) -> Bool {
+  every j in 0..groups.size {
+    every i in 0..j {
+      every earlier in groups[i] {
+        every later in groups[j] { earlier.entrance.at + lull <= later.exit.at }
+      }
+    }
+  }
 }
 
 fn latest_start(gap: Gap) -> Int { gap.entrance.at - gap.change_helped }

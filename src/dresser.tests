@@ -1,5 +1,6 @@
-import random
+import random { Rng }
 import ./effort { OutOfEffort }
+import ./model
 import ./play { Cue }
 
 const crossing: Walks = [[0, 30], [30, 0]]
@@ -38,6 +39,13 @@ test "the dresser's own walk counts" {
   expect round_for([first, change(2, (20, 1), (69, 1))]) is none
 }
 
+test "a lull that's a second shorter than the walk doesn't end a rush" {
+  first = change(1, (0, 0), (20, 0))
+  expect round_for([first, change(2, (50, 1), (70, 1))]) == "#1 side 0 at 0, #2 side 1 at 50"
+  expect round_for([first, change(2, (49, 1), (70, 1))]) == "#1 side 0 at 0, #2 side 1 at 50"
+  expect round_for([first, change(2, (49, 1), (69, 1))]) is none
+}
+
 test "an actor walks first if the dresser is at the entrance" {
   expect round_for([change(1, (0, 0), (20, 0)), change(2, (0, 1), (50, 0))])
     == "#1 side 0 at 0, #2 side 0 at 30"
@@ -59,13 +67,14 @@ test "running out of effort isn't mistaken for a no" {
 }
 
 // Tries every order and every side, with no shortcuts.
-fn some_order_works(gaps: [Gap], last: (Int, SideId)?) -> Bool {
+fn some_order_works(walks: Walks, gaps: [Gap], last: (Int, SideId)?) -> Bool {
   for index, gap in gaps {
     for side in [gap.exit.side, gap.entrance.side] {
-      var start: Int = gap.exit.at + crossing[gap.exit.side][side]
-      if last is some((free, place)) { start = max(start, free + crossing[place][side]) }
-      if start + 20 + crossing[side][gap.entrance.side] > gap.entrance.at { continue }
-      if some_order_works(gaps[..index] + gaps[index + 1..], (start + 20, side)) { return true }
+      var start: Int = gap.exit.at + walks[gap.exit.side][side]
+      if last is some((free, place)) { start = max(start, free + walks[place][side]) }
+      end = start + gap.change_helped
+      if end + walks[side][gap.entrance.side] > gap.entrance.at { continue }
+      if some_order_works(walks, gaps[..index] + gaps[index + 1..], (end, side)) { return true }
     }
   }
 
@@ -79,7 +88,60 @@ test "a round is found exactly when there is one" (seed: u64) {
     change(id, (leaves, rng.below(2)), (leaves + 50 + 5 * rng.below(10), rng.below(2)))
   })
 
-  expect (round_for(gaps) is not none) == some_order_works(gaps, none)
+  expect (round_for(gaps) is not none) == some_order_works(crossing, gaps, none)
+}
+
+// Makes a few gaps that a free dresser could serve, each with up to `slack` seconds to spare.
+fn random_gaps(walks: Walks, slack: Int, edit rng: Rng) -> List<Gap> {
+  List.filled_by(rng.between(2, 6), id => {
+    exit = Cue { at: rng.below(40), side: rng.below(3) }
+    side = rng.below(3)
+    walk = walks[exit.side][side]
+    change_helped = rng.below(6)
+    entrance = Cue { at: exit.at + walk + change_helped + rng.between(0, slack), side }
+    change_alone = change_helped + rng.below(16)
+    Gap { from: id, to: id, exit, entrance, walk, change_alone, change_helped }
+  })
+}
+
+// Returns when the actor gets to the entrance, or none if this isn't a call that they can make.
+fn ready_after(walks: Walks, gap: Gap, call: Call) -> Int? {
+  is_on_the_way = call.side == gap.exit.side or call.side == gap.entrance.side
+  is_in_time = gap.exit.at + walks[gap.exit.side][call.side] <= call.start
+  if not (is_on_the_way and is_in_time) or call.end - call.start != gap.change_helped {
+    return none
+  }
+
+  ready: Int = call.end + walks[call.side][gap.entrance.side]
+  if ready <= gap.entrance.at { ready } else { none }
+}
+
+fn can_follow(walks: Walks, first: Call, second: Call) -> Bool {
+  first.end + walks[first.side][second.side] <= second.start
+}
+
+// Each gap's `to` has to be its position in `gaps`.
+fn is_round(walks: Walks, gaps: [Gap], calls: [Call]) -> Bool {
+  calls.all(call => ready_after(walks, gaps[call.to], call) is not none)
+    and every i in 1..calls.size { can_follow(walks, calls[i - 1], calls[i]) }
+}
+
+test "on three sides, a round is found exactly when there is one, and works to the second" {
+  var found = 0
+  for seed in 0..3000 {
+    var rng = random.new(seed), effort = Effort(1_000_000)
+    walks = model.random_walks(edit rng)
+    gaps = random_gaps(walks, rng.below(12), edit rng)
+    round = schedule(walks, gaps, edit effort)
+    expect (round is not none) == some_order_works(walks, gaps, none)
+    if round is some(calls) {
+      expect calls.map(call => call.to).sorted() == gaps.map(gap => gap.to)
+      expect is_round(walks, gaps, calls)
+      found += 1
+    }
+  }
+
+  expect 600 < found < 2400  // Both answers have to be common for this test to mean much.
 }
 
 fn with_spare_help(gaps: [Gap], take calls: List<Call>) -> Text {

@@ -1,13 +1,18 @@
 // A slow and obvious reading of SPEC.md, which tries everything and calls none of the real code.
-import random
+import random { Rng }
 import ./play { Actor, Appearance, Costume, Cue, Pace, Play, Walks }
+
+// Makes the walks between three sides.
+pub fn random_walks(edit rng: Rng) -> Walks {
+  (a, b) = (rng.below(7), rng.below(7))
+  c = rng.between((a - b).abs(), a + b)
+  [[0, a, b], [a, 0, c], [b, c, 0]]
+}
 
 // Makes a play that's small enough to try every casting, and tight enough for seconds to matter.
 pub fn small_play(seed: Int) -> Play {
   var rng = random.new(seed)
-  (a, b) = (rng.below(7), rng.below(7))
-  c = rng.between((a - b).abs(), a + b)
-  walks: Walks = [[0, a, b], [a, 0, c], [b, c, 0]]
+  walks = random_walks(edit rng)
   costumes = List.filled_by(4, id => {
     helped = Pace { on: rng.below(5), off: rng.below(3) }
     alone = Pace { on: helped.on + rng.below(16), off: helped.off + rng.below(4) }
