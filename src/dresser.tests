@@ -160,3 +160,68 @@ test "spare help never delays a call, or makes an actor later than they'd be alo
   expect with_spare_help([gap], [needed]) == "#9 side 0 at 19, #1 side 0 at 39"
   expect with_spare_help([gap], [Call { ..needed, end: 40 }]) == "#9 side 0 at 19"
 }
+
+// Makes a busy few minutes. A few changes need the dresser, and the rest leave up to 1:10 to spare.
+fn busy_gaps(walks: Walks, edit rng: Rng) -> List<Gap> {
+  List.filled_by(rng.between(3, 8), id => {
+    exit = Cue { at: rng.below(90), side: rng.below(3) }
+    side = rng.below(3)
+    walk = walks[exit.side][side]
+    (change_helped, saving) = (rng.below(30), rng.below(30))
+    change_alone = change_helped + saving
+    spare = if rng.chance(0.2) { -rng.between(0, saving) } else { rng.between(0, 70) }
+    entrance = Cue { at: exit.at + walk + change_alone + spare, side }
+    Gap { from: id, to: id, exit, entrance, walk, change_alone, change_helped }
+  })
+}
+
+fn ready_alone(gap: Gap) -> Int { gap.exit.at + gap.change_alone + gap.walk }
+
+fn leeway(gap: Gap) -> Int { gap.entrance.at - ready_alone(gap) }
+
+fn gains_time(walks: Walks, gap: Gap, call: Call) -> Bool {
+  ready_after(walks, gap, call) is some(ready) and ready < ready_alone(gap)
+}
+
+// Tries every side and every second, for a call that helps and fits around the others.
+fn could_have_helped(walks: Walks, gap: Gap, others: [Call]) -> Bool {
+  for side in 0..walks.size {
+    for start in gap.exit.at..=gap.entrance.at {
+      call = Call { from: gap.from, to: gap.to, side, start, end: start + gap.change_helped }
+      fits = others.all(other => can_follow(walks, other, call) or can_follow(walks, call, other))
+      if fits and gains_time(walks, gap, call) { return true }
+    }
+  }
+
+  false
+}
+
+test "a change with under a minute to spare goes without help only for one that's as tight" {
+  var helped = 0, crowded_out = 0
+  for seed in 0..1000 {
+    var rng = random.new(seed), effort = Effort(1_000_000)
+    walks = model.random_walks(edit rng)
+    gaps = busy_gaps(walks, edit rng)
+    needed = schedule(walks, gaps.filter(gap => leeway(gap) < 0), edit effort) else continue
+    var calls = copy needed
+    add_spare_help(walks, gaps, edit calls)
+    expect is_round(walks, gaps, calls)
+    expect calls.filter(call => leeway(gaps[call.to]) < 0) == needed
+
+    for gap in gaps.filter(each => leeway(each) >= 0) {
+      own = calls.filter(call => call.to == gap.to)
+      if leeway(gap) >= 60 {
+        expect own.is_empty()
+      } else if own.is_empty() {
+        as_tight = calls.filter(call => leeway(gaps[call.to]) <= leeway(gap))
+        expect not could_have_helped(walks, gap, as_tight)
+        crowded_out += Int(could_have_helped(walks, gap, needed))
+      } else {
+        expect own.size == 1 and gains_time(walks, gap, own[0])
+        helped += 1
+      }
+    }
+  }
+
+  expect helped > 1000 and crowded_out > 300
+}

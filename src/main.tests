@@ -39,6 +39,21 @@ test "an actor is told to walk first if the dresser waits at the entrance" with 
   })
 }
 
+test "a free dresser helps with a change that leaves under a minute to spare" with scenarios {
+  entrance = each("2:00", "2:59", "3:00")
+  with_tool(() => {
+    ran = run_on_stage("""
+      character Guard: coat
+      actor Anke: anyone
+      scene One
+        Guard: 0:00 left to 1:00 left
+        Guard: {entrance} left to 4:00 left, in gown
+      """)
+    expect ran.exit_code == 0
+    expect ran.stdout.contains("WITH THE DRESSER at left (1:00 to 1:20)") == (entrance != "3:00")
+  })
+}
+
 test "an actor or a dresser with nothing to do is told so" with scenarios {
   with_tool(() => {
     ran = run_on_stage("""
