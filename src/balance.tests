@@ -1,4 +1,4 @@
-import ./model
+import ./model { Company }
 import ./parser
 import ./play { Play }
 import ./puzzle { Puzzle }
@@ -12,12 +12,13 @@ fn balance(play: Play, steps: Int) -> Balanced? {
 }
 
 test "no casting that works is more even than the one that's called best" {
+  company = each(Company.all)
   for seed in 0..1000 {
-    play = model.small_play(seed)
+    play = company.play(seed)
     balanced = balance(play, 10_000_000) else continue
     expect balanced.is_best and model.works(play, balanced.casting)
 
-    working = model.every_casting(play).filter(casting => model.works(play, casting))
+    working = model.willing_castings(play).filter(casting => model.works(play, casting))
     expect model.unevenness(play, balanced.casting)
       == working.map(casting => model.unevenness(play, casting)).min()
   }

@@ -1,4 +1,4 @@
-import ./model
+import ./model { Company }
 
 test "the hires are enough, and one fewer wouldn't be" {
   for seed in 0..200 {
@@ -15,6 +15,24 @@ test "the hires are enough, and one fewer wouldn't be" {
       expect not model.can_be_cast(with_hires(Play { ..play, actors: [] }, play.characters.size))
     }
   }
+}
+
+test "choosy actors need as many hires as trying every casting does" {
+  var counts = Set<Size>()
+  for seed in 0..300 {
+    play = Company.choosy.play(seed)
+    fewest = model.fewest_hires(play)
+    if fewest == 0 { continue }
+
+    expect remedy(play, Timing(play), 1_000_000) == match fewest {
+      some(count) => :hire(count)
+      none => :restage
+    }
+
+    if fewest is some(count) { counts.add(count) }
+  }
+
+  expect counts.has(1) and counts.has(2) and counts.has(3)
 }
 
 test "with no effort, no number is promised" (seed: Int) {

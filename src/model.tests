@@ -1,6 +1,6 @@
 // A slow and obvious reading of SPEC.md, which tries everything and calls none of the real code.
 import random { Rng }
-import ./play { Actor, Appearance, Costume, Cue, Pace, Play, Walks }
+import ./play { Actor, Appearance, Costume, Cue, Pace, Play, Walks, Willing }
 
 // Makes the walks between three sides.
 pub fn random_walks(edit rng: Rng) -> Walks {
@@ -9,9 +9,8 @@ pub fn random_walks(edit rng: Rng) -> Walks {
   [[0, a, b], [a, 0, c], [b, c, 0]]
 }
 
-// Makes a play that's small enough to try every casting, and tight enough for seconds to matter.
-pub fn small_play(seed: Int) -> Play {
-  var rng = random.new(seed)
+// Makes a play with no actors yet, which is tight enough for seconds to matter.
+fn random_script(fewest_roles: Size, most_roles: Size, scene_count: Size, edit rng: Rng) -> Play {
   walks = random_walks(edit rng)
   costumes = List.filled_by(4, id => {
     helped = Pace { on: rng.below(5), off: rng.below(3) }
@@ -19,11 +18,11 @@ pub fn small_play(seed: Int) -> Play {
     Costume { name: "costume {id}", alone, helped }
   })
 
-  characters = List.filled_by(rng.between(3, 6), id => "character {id}")
+  characters = List.filled_by(rng.between(fewest_roles, most_roles), id => "character {id}")
   var appearances = List<Appearance>()
   for character in 0..characters.size {
-    sure_scene = rng.below(4)
-    for scene in 0..4 {
+    sure_scene = rng.below(scene_count)
+    for scene in 0..scene_count {
       if scene != sure_scene and not rng.chance(0.15) { continue }
       entrance = Cue { at: 12 * scene + rng.below(5), side: rng.below(3) }
       exit = Cue { at: entrance.at + rng.between(1, 3), side: rng.below(3) }
@@ -31,30 +30,74 @@ pub fn small_play(seed: Int) -> Play {
     }
   }
 
-  appearances.sort_by(appearance => appearance.entrance.at)
-  actors = List.filled_by(rng.between(1, 3), id => {
-    refused: List<Size> = List.filled_by(rng.below(2), _ => rng.below(characters.size))
-    Actor { name: "actor {id}", willing: :anyone_but(refused) }
-  })
-
-  scenes = List.filled_by(4, id => "scene {id}")
   Play {
     sides: ["left", "right", "back"],
     walks,
     costumes,
     characters,
-    actors,
-    scenes,
-    appearances,
+    actors: [],
+    scenes: List.filled_by(scene_count, id => "scene {id}"),
+    appearances: appearances.sorted_by(appearance => appearance.entrance.at),
   }
 }
 
-pub fn every_casting(play: Play) -> List<List<Size>> {
+// Makes a play for up to three actors, who each refuse one role at most.
+pub fn small_play(seed: Int) -> Play {
+  var rng = random.new(seed)
+  script = random_script(3, 6, 4, edit rng)
+  actors = List.filled_by(rng.between(1, 3), id => {
+    refused: List<Size> = List.filled_by(rng.below(2), _ => rng.below(script.characters.size))
+    Actor { name: "actor {id}", willing: :anyone_but(refused) }
+  })
+
+  Play { ..script, actors }
+}
+
+// Makes a play for four to six actors. Most will only play a few roles, and some want the same.
+fn choosy_play(seed: Int) -> Play {
+  var rng = random.new(seed)
+  script = random_script(6, 8, 3, edit rng)
+  roles = List.filled_by(script.characters.size, role => Size(role))
+  var actors = List<Actor>()
+  for id in 0..rng.between(4, 6) {
+    listed = rng.sample(roles, rng.between(1, 5))
+    willing: Willing = match rng.below(5) {
+      0 if id > 0 => actors[rng.below(id)].willing
+      1 => :anyone_but(listed)
+      else => :only(listed)
+    }
+
+    actors.push(Actor { name: "actor {id}", willing })
+  }
+
+  Play { ..script, actors }
+}
+
+pub type Company = small | choosy
+
+pub fn Company.play(self, seed: Int) -> Play {
+  match self {
+    :small => small_play(seed)
+    :choosy => choosy_play(seed)
+  }
+}
+
+pub fn is_willing(actor: Actor, character: Size) -> Bool {
+  match actor.willing {
+    :only(wanted) => wanted.has(character)
+    :anyone_but(refused) => not refused.has(character)
+  }
+}
+
+// Returns every casting that gives each role to an actor who is allowed it, after those before it.
+fn castings_where(play: Play, is_allowed: fn([Size], Size) -> Bool) -> List<List<Size>> {
   var castings: List<List<Size>> = [[]]
   for _ in play.characters {
     var longer = List<List<Size>>()
     for casting in castings {
-      for actor in 0..play.actors.size { longer.push(casting + [actor]) }
+      for actor in 0..play.actors.size {
+        if is_allowed(casting, actor) { longer.push(casting + [actor]) }
+      }
     }
 
     castings = longer
@@ -63,9 +106,56 @@ pub fn every_casting(play: Play) -> List<List<Size>> {
   castings
 }
 
+pub fn every_casting(play: Play) -> List<List<Size>> { castings_where(play, (_, _) => true) }
+
+pub fn willing_castings(play: Play) -> List<List<Size>> {
+  castings_where(play, (so_far, actor) => is_willing(play.actors[actor], so_far.size))
+}
+
 pub fn works(play: Play, casting: [Size]) -> Bool { works_where(play, casting, _ => true) }
 
-pub fn can_be_cast(play: Play) -> Bool { every_casting(play).any(casting => works(play, casting)) }
+pub fn can_be_cast(play: Play) -> Bool {
+  willing_castings(play).any(casting => works(play, casting))
+}
+
+// Hires are all alike, so this only takes one on once the one before has a role.
+fn can_be_cast_with(play: Play, hires: Size) -> Bool {
+  hire = Actor { name: "hire", willing: :anyone_but([]) }
+  larger = Play { ..play, actors: play.actors + List.filled(hires, hire) }
+  castings = castings_where(larger, (so_far, actor) => {
+    is_next_in_line = actor <= play.actors.size or so_far.has(actor - 1)
+    is_next_in_line and is_willing(larger.actors[actor], so_far.size)
+  })
+
+  castings.any(casting => works(larger, casting))
+}
+
+// Returns none if no number of hires is enough.
+pub fn fewest_hires(play: Play) -> Size? {
+  // The hires will play anyone, so the company's own actors add nothing to one for each role.
+  if not can_be_cast_with(Play { ..play, actors: [] }, play.characters.size) { return none }
+
+  var hires: Size = 0
+  while not can_be_cast_with(play, hires) { hires += 1 }
+  hires
+}
+
+// Returns the play that's made of just these appearances, and their characters.
+pub fn excerpt(play: Play, ids: [Size]) -> Play {
+  kept = ids.map(id => play.appearances[id])
+  roles = Set.of(kept.map(each => each.character)).keys()
+  renumbered = List.filled_by(roles.size, role => Size(role))
+  Play {
+    ..play,
+    characters: roles.map(role => play.characters[role]),
+    actors: play.actors.map(actor => {
+      Actor { ..actor, willing: :only(renumbered.filter(role => is_willing(actor, roles[role]))) }
+    }),
+    appearances: kept.map(each => {
+      Appearance { ..each, character: roles.find(each.character) else panic("a role") }
+    }),
+  }
+}
 
 // Returns true if no rule is broken among the appearances that count. On the way from one
 // of those to another, an actor's other changes only have to be possible with a dresser on hand.
@@ -74,12 +164,7 @@ pub fn works_where(play: Play, casting: [Size], counts: fn(Appearance) -> Bool) 
   for id, actor in play.actors {
     track = play.appearances.filter(appearance => casting[appearance.character] == id)
     for i, after in track {
-      is_willing = match actor.willing {
-        :only(wanted) => wanted.has(after.character)
-        :anyone_but(refused) => not refused.has(after.character)
-      }
-
-      if counts(after) and not is_willing { return false }
+      if counts(after) and not is_willing(actor, after.character) { return false }
       before = track[..i].last() else continue
       if not (counts(before) and counts(after)) {
         is_on_the_way = track[..i].any(counts) and track[i..].any(counts)

@@ -1,4 +1,4 @@
-import ./model
+import ./model { Company }
 import ./samples
 
 test "every casting breaks a rule within each obstacle, which has nothing to spare" {
@@ -21,6 +21,21 @@ test "every casting breaks a rule within each obstacle, which has nothing to spa
       }
     }
   }
+}
+
+test "choosy actors couldn't cast an obstacle, even if it were the whole play" {
+  var checked = 0
+  for seed in 0..1000 {
+    play = Company.choosy.play(seed)
+    if model.can_be_cast(play) { continue }
+
+    for obstacle in find(play, Timing(play), 1_000_000) {
+      expect not model.can_be_cast(model.excerpt(play, obstacle))
+      checked += 1
+    }
+  }
+
+  expect checked > 500
 }
 
 test "each crowded scene is named" {

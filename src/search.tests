@@ -1,4 +1,4 @@
-import ./model
+import ./model { Company }
 import ./plan { Casting }
 import ./play { Play }
 import ./samples
@@ -11,9 +11,10 @@ fn cast(play: Play) -> Casting? {
 }
 
 test "a casting is found exactly when trying them all finds one" {
+  company = each(Company.all)
   var castable = 0
   for seed in 0..2000 {
-    play = model.small_play(seed)
+    play = company.play(seed)
     if cast(play) is some(casting) {
       expect model.works(play, casting)
       castable += 1

@@ -1,7 +1,7 @@
 // The proofs stop at the plan. These tests follow the printed sheets with a stopwatch, as the
 // company would.
 import ./hiring
-import ./model
+import ./model { Company }
 import ./parser
 import ./planner
 
@@ -92,9 +92,10 @@ fn rehearse(play: Play, printed: Str) {
 }
 
 test "the sheets for small plays can be followed to the second" {
+  company = each(Company.all)
   var rehearsed = 0
   for seed in 0..500 {
-    play = hiring.with_hires(model.small_play(seed), 1)
+    play = hiring.with_hires(company.play(seed), 1)
     :cast(plan, is_most_even) = planner.decide(play, 1_000_000) else continue
     rehearse(play, write(plan, is_most_even))
     rehearsed += 1
