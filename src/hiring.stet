@@ -12,6 +12,10 @@ pub type Remedy =
 
 // Returns the play with more actors, who will play anyone.
 pub fn with_hires(play: Play, count: Size) -> Play {
+  claim result == Play { ..play, actors: result.actors }
+  claim result.actors.size == play.actors.size + count and play.actors.is_prefix_of(result.actors)
+  claim every hire in result.actors[play.actors.size..] { hire.willing == :anyone_but([]) }
+
   var actors = copy play.actors, number = 0
   while actors.size < play.actors.size + count {
     number += 1
@@ -26,6 +30,17 @@ pub fn with_hires(play: Play, count: Size) -> Play {
 
 // The play has to be one that its company can't cast. `steps` is the effort for each search.
 pub fn remedy(play: Play, timing: Timing, steps: Int) -> Remedy {
+  // A number is only promised if one fewer was ruled out, and never because a search gave up.
+  claim match result {
+    :hire(count) => try_hiring(play, timing, count, steps) == :possible
+      and (count <= 1 or try_hiring(play, timing, count - 1, steps) == :impossible)
+    :hire_at_most(count) => try_hiring(play, timing, count, steps) == :possible
+      and count > 1
+      and try_hiring(play, timing, count - 1, steps) == :unknown
+    :restage => try_hiring(play, timing, play.characters.size, steps) == :impossible
+    :unknown => try_hiring(play, timing, play.characters.size, steps) == :unknown
+  }
+
   var enough = play.characters.size
   match try_hiring(play, timing, enough, steps) {
     :possible => {}
@@ -35,6 +50,11 @@ pub fn remedy(play: Play, timing: Timing, steps: Int) -> Remedy {
 
   var too_few = 0, is_sure = true
   while enough - too_few > 1 {
+    invariant try_hiring(play, timing, enough, steps) == :possible
+    invariant too_few == 0 and is_sure
+      or 0 < too_few < enough
+        and try_hiring(play, timing, too_few, steps) == if is_sure { :impossible } else { :unknown }
+
     count = (too_few + enough) / 2
     answer = try_hiring(play, timing, count, steps)
     if answer == :possible {

@@ -35,6 +35,31 @@ test "choosy actors need as many hires as trying every casting does" {
   expect counts.has(1) and counts.has(2) and counts.has(3)
 }
 
+test "whenever the effort runs out, what's promised is still true" {
+  company = each(Company.all)
+  var doubtful = 0, unknown = 0
+  for seed in 0..300 {
+    play = company.play(seed)
+    fewest = model.fewest_hires(play)
+    if fewest == 0 { continue }
+
+    timing = Timing(play)
+    for steps in 0..4000 by 200 {
+      match remedy(play, timing, steps) {
+        :hire(count) => expect fewest == count
+        :hire_at_most(count) => {
+          expect fewest is some(needed) and needed <= count
+          doubtful += 1
+        }
+        :restage => expect fewest is none
+        :unknown => unknown += 1
+      }
+    }
+  }
+
+  expect doubtful > 20 and unknown > 20
+}
+
 test "with no effort, no number is promised" (seed: Int) {
   play = Play { ..model.small_play(seed), actors: [] }
   expect remedy(play, Timing(play), 0) == :unknown

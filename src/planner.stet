@@ -17,6 +17,9 @@ pub type Verdict =
 
 // Fails if `steps` aren't enough to tell whether the play can be cast.
 pub fn decide(play: Play, steps: Int) -> Verdict {
+  // Nobody is told to hire, and no scene is blamed, unless a search has run to its end in vain.
+  claim if succeeds and result is :impossible(_, _) { search.solve returned none }
+
   timing = Timing(play)
   puzzle = Puzzle.whole(play, timing)
   var effort = Effort(steps)

@@ -34,6 +34,10 @@ pub fn solve(puzzle: Puzzle, edit effort: Effort) -> Draft? {
 pub type Answer = possible | impossible | unknown
 
 pub fn answer(puzzle: Puzzle, steps: Int) -> Answer {
+  // Running out of effort is never taken for an answer.
+  claim if result == :impossible { solve returned none }
+  claim if result == :possible { solve returned some(_) }
+
   var effort = Effort(steps)
   draft = solve(puzzle, edit effort) catch _ { return :unknown }
   if draft is none { :impossible } else { :possible }

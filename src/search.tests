@@ -26,6 +26,25 @@ test "a casting is found exactly when trying them all finds one" {
   expect 400 < castable < 1600  // Both answers have to be common for this test to mean much.
 }
 
+test "a search that's cut short gives no answer, and never a wrong one" {
+  company = each(Company.all)
+  var cut_short = 0
+  for seed in 0..300 {
+    play = company.play(seed)
+    puzzle = Puzzle.whole(play, Timing(play))
+    truth: Answer = if model.can_be_cast(play) { :possible } else { :impossible }
+    var steps = 0
+    while answer(puzzle, steps) == :unknown {
+      steps += 100
+      cut_short += 1
+    }
+
+    expect answer(puzzle, steps) == truth
+  }
+
+  expect cut_short > 1000
+}
+
 test "crossing the stage as a third character can beat the backstage walk" {
   play = samples.on_stage("""
     character Guard: coat
