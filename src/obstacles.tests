@@ -38,6 +38,27 @@ test "choosy actors couldn't cast an obstacle, even if it were the whole play" {
   expect checked > 500
 }
 
+test "whenever the effort runs out, what's blamed still can't be cast" {
+  company = each(Company.all)
+  var untrimmed = 0, partly_trimmed = 0
+  for seed in 0..200 {
+    play = company.play(seed)
+    if model.can_be_cast(play) { continue }
+
+    timing = Timing(play)
+    thorough = find(play, timing, 1_000_000)
+    for steps in 0..1500 by 150 {
+      obstacles = find(play, timing, steps)
+      expect not obstacles.is_empty()
+      expect obstacles.all(obstacle => not model.can_be_cast(model.excerpt(play, obstacle)))
+      if obstacles == thorough { continue }
+      if obstacles[0].size == play.appearances.size { untrimmed += 1 } else { partly_trimmed += 1 }
+    }
+  }
+
+  expect untrimmed > 10 and partly_trimmed > 10
+}
+
 test "each crowded scene is named" {
   play = samples.on_stage("""
     character Guard: coat

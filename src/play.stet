@@ -72,6 +72,10 @@ pub data Play {
         and appearance.exit.side < sides.size
     }
 
+pub fn Play.all_appearances(self) -> List<AppearanceId> {
+  List.filled_by(@appearances.size, id => id)
+}
+
 pub fn Play.appearances_where(self, is_wanted: fn(Appearance) -> Bool) -> List<AppearanceId> {
   var ids = List<AppearanceId>()
   for id, appearance in @appearances {

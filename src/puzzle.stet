@@ -17,7 +17,7 @@ pub type Puzzle {
 pub fn Puzzle.whole(play: Play, timing: Timing) -> Puzzle {
   from play
 
-  Puzzle.part(play, timing, play.appearances_where(_ => true))
+  Puzzle.part(play, timing, play.all_appearances())
 }
 
 pub fn Puzzle.part(play: Play, timing: Timing, appearances: [AppearanceId]) -> Puzzle {
