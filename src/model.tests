@@ -210,6 +210,11 @@ fn dresser_manages(play: Play, changes: [(Appearance, Appearance)], free: Cue?) 
   changes.is_empty()
 }
 
+pub fn is_most_even(play: Play, casting: [Size]) -> Bool {
+  own = unevenness(play, casting)
+  not willing_castings(play).any(other => unevenness(play, other) < own and works(play, other))
+}
+
 // Adds up the squared difference in stage time between each two actors.
 pub fn unevenness(play: Play, casting: [Size]) -> Int {
   var times = List.filled(play.actors.size, 0)

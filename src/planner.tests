@@ -4,3 +4,62 @@ test "every play that can be cast gets a plan that passes the check" (company: C
   play = company.play(seed)
   expect (decide(play, 1_000_000) is :cast(_, _)) == model.can_be_cast(play)
 }
+
+const plenty = 20_000_000
+
+// Returns efforts that run out at every stage of a small play, and one that never does.
+fn efforts() -> List<Int> { List.filled_by(20, n => 20 * n * n * n) + [plenty] }
+
+test "whenever the effort runs out, a play that can be cast gets a true plan or no verdict" {
+  company = each(Company.all)
+  var undecided = 0, left_uneven = 0
+  for seed in 0..150 {
+    play = company.play(seed)
+    if not model.can_be_cast(play) { continue }
+
+    for steps in efforts() {
+      verdict = decide(play, steps) catch _ {
+        undecided += 1
+        continue
+      }
+
+      :cast(plan, is_most_even) = verdict else panic("a play that can be cast was refused")
+      expect plan.play == play and model.works(play, plan.casting)
+      if not model.is_most_even(play, plan.casting) {
+        expect not is_most_even
+        left_uneven += 1
+      }
+    }
+  }
+
+  expect undecided > 10 and left_uneven > 5
+}
+
+test "whenever the effort runs out, a play that can't be cast gets true advice or no verdict" {
+  company = each(Company.all)
+  var restaged = 0
+  for seed in 0..100 {
+    play = company.play(seed)
+    fewest = model.fewest_hires(play)
+    if fewest == 0 { continue }
+
+    for steps in efforts() {
+      verdict = decide(play, steps) catch _ { continue }
+      :impossible(blamed, remedy) = verdict else panic("a play that can't be cast got a plan")
+      excerpts = blamed.map(obstacle => model.excerpt(play, obstacle))
+      expect not excerpts.is_empty() and not excerpts.any(excerpt => model.can_be_cast(excerpt))
+      match remedy {
+        :hire(count) => expect fewest == count
+        :hire_at_most(count) => expect fewest is some(needed) and needed <= count
+        :restage => {
+          // Only the scenes that no hire would help are shown.
+          expect fewest is none and excerpts.all(excerpt => model.fewest_hires(excerpt) is none)
+          restaged += 1
+        }
+        :unknown => expect steps < plenty
+      }
+    }
+  }
+
+  expect restaged > 50
+}

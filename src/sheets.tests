@@ -112,3 +112,12 @@ test "so can the sheets for thirty-one characters and six actors" {
   :cast(plan, is_most_even) = planner.decide(play, 10_000_000) else panic("it can be cast")
   rehearse(play, write(plan, is_most_even))
 }
+
+test "a casting is only called the most even if that's known" {
+  :cast(plan, _) =
+    planner.decide(parser.parse(ringbahn.utf8_lossy()), 10_000_000) else panic("it can be cast")
+  sure = "No casting that works shares the stage time more evenly."
+  doubtful = "This is the most even casting found. A larger --effort might improve on it."
+  expect write(plan, true).lines().has(sure)
+  expect write(plan, false) == write(plan, true).replace(sure, doubtful)
+}

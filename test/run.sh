@@ -37,6 +37,9 @@ epic 20 > epic.play
 expect_exit 0 epic.play
 expect_count 2000 ' Scene [0-9]'
 
+# There are far too many castings to rule out, so this one mustn't be called the most even.
+expect_count 1 '^This is the most even casting found'
+
 epic 8 > short.play
 expect_exit 1 short.play
 expect_count 200 '^== Scene '
