@@ -1,4 +1,9 @@
+import random
+import ./model { Company }
+import ./obstacles
+import ./play { Appearance }
 import ./samples
+import ./timing { Timing }
 
 // Returns the last paragraph of a diagnosis, for a company that has already hired three.
 fn advice_for(remedy: Remedy) -> Text {
@@ -21,4 +26,145 @@ test "the advice is no surer than the search was" {
   expect advice_for(:restage)
     == "No number of actors would help, since these are characters' own changes and walks.\n"
       + "Give them more time or quicker costumes, and run again to check the rest of the play.\n"
+}
+
+// The rest of this file works out each line of a diagnosis afresh, from the play alone.
+
+fn listed(names: [Text]) -> Text {
+  var text = ""
+  for i, name in names {
+    if i > 0 {
+      text += if i == names.size - 1 { " and " } else { ", " }
+    }
+
+    text += name
+  }
+
+  text
+}
+
+fn without_repeats(names: [Text]) -> List<Text> {
+  var firsts = List<Text>()
+  for name in names { firsts.push_unique(name) }
+  firsts
+}
+
+fn expected_table(play: Play, blamed: [Appearance]) -> List<Text> {
+  scenes = without_repeats(blamed.map(each => play.scenes[each.scene]))
+  var lines: List<Text> = ["== {scenes.join(" + ")} ==", "Enter From Exit To As In Scene"]
+  for each in blamed {
+    lines.push(
+      "{show(each.entrance.at)} {play.sides[each.entrance.side]} "
+        + "{show(each.exit.at)} {play.sides[each.exit.side]} "
+        + "{play.characters[each.character]} {play.costumes[each.costume].name} "
+        + play.scenes[each.scene]
+    )
+  }
+
+  lines
+}
+
+// Watches the stage a second at a time. A crowd is at its fullest when someone is about to leave,
+// and it's dated from when the last of them came on.
+fn expected_crowds(play: Play, blamed: [Appearance]) -> List<Text> {
+  var lines = List<Text>()
+  last_exit = blamed.map(each => each.exit.at).max() else return lines
+  var grew_at: Int? = none
+  for now in 0..last_exit {
+    present = blamed.filter(each => each.entrance.at <= now < each.exit.at)
+    if present.any(each => each.entrance.at == now) { grew_at = now }
+    if not present.any(each => each.exit.at == now + 1) { continue }
+
+    if grew_at.take() is some(since) and present.size > 1 {
+      names = listed(present.map(each => play.characters[each.character]))
+      lines.push("At {show(since)}, {present.size} characters are on stage together: {names}.")
+    }
+  }
+
+  lines
+}
+
+fn willing_names(play: Play, appearance: Appearance) -> List<Text> {
+  play.actors.filter(actor => model.is_willing(actor, appearance.character)).map(each => each.name)
+}
+
+fn expected_offers(play: Play, blamed: [Appearance]) -> List<Text> {
+  var lines = List<Text>()
+  for appearance in blamed {
+    willing = willing_names(play, appearance)
+    alike = blamed.filter(other => willing_names(play, other) == willing)
+    roles = listed(without_repeats(alike.map(each => play.characters[each.character])))
+    if willing.is_empty() {
+      lines.push_unique("Nobody is willing to play {roles}.")
+    } else if play.actors.any(actor => not willing.has(actor.name)) {
+      lines.push_unique("Only {listed(willing)} will play {roles}.")
+    }
+  }
+
+  lines
+}
+
+fn expected_changes(play: Play, blamed: [Appearance]) -> List<Text> {
+  var lines = List<Text>()
+  for before in blamed {
+    for after in blamed.filter(each => each.entrance.at >= before.exit.at) {
+      time = after.entrance.at - before.exit.at
+      var alone: Int = play.walks[before.exit.side][after.entrance.side]
+      var helped = alone
+      if before.costume != after.costume {
+        alone += play.costumes[before.costume].alone.off + play.costumes[after.costume].alone.on
+        helped += play.costumes[before.costume].helped.off + play.costumes[after.costume].helped.on
+      }
+
+      if alone <= time { continue }
+      lines.push(
+        "{play.characters[before.character]} to {play.characters[after.character]} "
+          + "{show(before.exit.at)} {show(time)} {show(alone)} {show(helped)} "
+          + if helped <= time { "needs the dresser" } else { "{show(helped - time)} short" }
+      )
+    }
+  }
+
+  if not lines.is_empty() { lines.insert(0, "Change and walk At Gap Alone With dresser") }
+  lines
+}
+
+// Compares all but the advice, which is tested above, and the spacing.
+fn check_diagnosis(play: Play, blamed: [Obstacle]) -> Text {
+  company = if play.actors.size == 1 { "1 actor" } else { "{play.actors.size} actors" }
+  var expected: List<Text> = ["The play can't be cast with {company}. These scenes are why."]
+  for obstacle in blamed {
+    appearances = obstacle.map(id => play.appearances[id])
+    expected += expected_table(play, appearances) + expected_crowds(play, appearances)
+    expected += expected_offers(play, appearances) + expected_changes(play, appearances)
+  }
+
+  printed = write(play, blamed, :unknown, 0)
+  lines = printed.lines().filter(line => line != "").map(line => line.words().list().join(" "))
+  expect lines[..lines.size - 1] == expected
+  printed
+}
+
+test "every figure and sentence of a diagnosis is true of the play, and none is missing" {
+  company = each(Company.all)
+  var printed = ""
+  for seed in 0..500 {
+    play = company.play(seed)
+    if model.can_be_cast(play) { continue }
+    printed += check_diagnosis(play, obstacles.find(play, Timing(play), 1_000_000))
+  }
+
+  for kind in ["on stage together", "Nobody is", "Only", "needs the dresser", "0:01 short", " + "] {
+    expect printed.count(kind) > 10
+  }
+}
+
+test "so it is when there was too little effort to pare the scenes down" {
+  company = each(Company.all)
+  for seed in 0..300 {
+    var rng = random.new(seed)
+    play = company.play(seed)
+    whole = play.all_appearances()
+    _ = check_diagnosis(play, [whole, rng.sample(whole, 1 + rng.below(whole.size)).sorted()])
+  }
 }
