@@ -9,15 +9,18 @@ pub fn random_walks(edit rng: Rng) -> Walks {
   [[0, a, b], [a, 0, c], [b, c, 0]]
 }
 
-// Makes a play with no actors yet, which is tight enough for seconds to matter.
-fn random_script(fewest_roles: Size, most_roles: Size, scene_count: Size, edit rng: Rng) -> Play {
-  walks = random_walks(edit rng)
-  costumes = List.filled_by(4, id => {
+pub fn random_costumes(edit rng: Rng) -> List<Costume> {
+  List.filled_by(4, id => {
     helped = Pace { on: rng.below(5), off: rng.below(3) }
     alone = Pace { on: helped.on + rng.below(16), off: helped.off + rng.below(4) }
     Costume { name: "costume {id}", alone, helped }
   })
+}
 
+// Makes a play with no actors yet, which is tight enough for seconds to matter.
+fn random_script(fewest_roles: Size, most_roles: Size, scene_count: Size, edit rng: Rng) -> Play {
+  walks = random_walks(edit rng)
+  costumes = random_costumes(edit rng)
   characters = List.filled_by(rng.between(fewest_roles, most_roles), id => "character {id}")
   var appearances = List<Appearance>()
   for character in 0..characters.size {

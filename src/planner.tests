@@ -1,4 +1,5 @@
 import ./model { Company }
+import ./planted
 
 test "every play that can be cast gets a plan that passes the check" (company: Company, seed: Int) {
   play = company.play(seed)
@@ -62,4 +63,32 @@ test "whenever the effort runs out, a play that can't be cast gets true advice o
   }
 
   expect restaged > 50
+}
+
+test "a play for six actors and thirty-one characters that has a plan gets one" {
+  for seed in 0..100 {
+    known = planted.plan(seed)
+    :cast(plan, is_most_even) = decide(known.play, 3_000_000) else panic("it has a plan")
+    if is_most_even {
+      expect model.unevenness(known.play, plan.casting)
+        <= model.unevenness(known.play, known.casting)
+    }
+  }
+}
+
+test "if some of those six drop out, no more hires are demanded than have left" {
+  left = each(1..=2)
+  var demanded = 0
+  for seed in 0..20 {
+    known = planted.plan(seed).play
+    play = Play { ..known, actors: known.actors[left..] }
+    :impossible(_, remedy) = decide(play, 3_000_000) else continue
+    expect remedy != :restage
+    if remedy is :hire(count) {
+      expect count <= left
+      demanded += 1
+    }
+  }
+
+  expect demanded > 10
 }
