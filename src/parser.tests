@@ -1,3 +1,6 @@
+import ./clock { show }
+import ./model { Company }
+
 const sample = """
   sides left, right  # as the audience sees them
   walk left to right: 0:40
@@ -51,6 +54,60 @@ test "reads every kind of line, and puts the appearances in order" {
       },
     ],
   }
+}
+
+fn willing_text(play: Play, willing: Willing) -> Text {
+  match willing {
+    :only(wanted) => wanted.map(role => play.characters[role]).join(", ")
+    :anyone_but(refused) if refused.is_empty() => "anyone"
+    :anyone_but(refused) => "anyone but " + refused.map(role => play.characters[role]).join(", ")
+  }
+}
+
+// Writes a play's file. Each character usually wears the costume whose turn it is.
+fn file_for(play: Play) -> Text {
+  var text = "sides {play.sides.join(", ")}\n"
+  for to, second in play.sides {
+    for from, first in play.sides[..to] {
+      text += "walk {first} to {second}: {show(play.walks[from][to])}\n"
+    }
+  }
+
+  for costume in play.costumes {
+    text += "costume {costume.name}: on {show(costume.alone.on)} off {show(costume.alone.off)}, "
+      + "with dresser on {show(costume.helped.on)} off {show(costume.helped.off)}\n"
+  }
+
+  for id, name in play.characters {
+    text += "character {name}: {play.costumes[id % play.costumes.size].name}\n"
+  }
+
+  for actor in play.actors {
+    text += "actor {actor.name}: {willing_text(play, actor.willing)}\n"
+  }
+
+  for scene, name in play.scenes {
+    text += "scene {name}\n"
+    for each in play.appearances.filter(appearance => appearance.scene == scene) {
+      is_usual = each.costume == each.character % play.costumes.size
+      text += "  {play.characters[each.character]}: "
+        + "{show(each.entrance.at)} {play.sides[each.entrance.side]} to "
+        + "{show(each.exit.at)} {play.sides[each.exit.side]}"
+        + if is_usual { "\n" } else { ", in {play.costumes[each.costume].name}\n" }
+    }
+  }
+
+  text
+}
+
+test "a play reads back as it was written" (company: Company, seed: Int) {
+  play = company.play(seed)
+  expect parse(file_for(play)) == play
+}
+
+test "a character may come back the second that they leave, whichever is written first" {
+  expect parse("{sample}\n  Guard: {each("0:30 left to 1:00", "4:30 left to 5:00")} left") succeeds
+  expect_refusal("  Guard: 0:30 left to 1:01 left", "Guard is already on stage at 1:00")
 }
 
 test "tabs, no-break spaces, CR LF and a byte-order mark make no difference" {

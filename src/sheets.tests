@@ -35,7 +35,7 @@ fn change_time(play: Play, worn: Str, next: Str, is_helped: Bool) -> Int {
 fn follow_gap(play: Play, lines: [Str], actor: Str, edit meetings: List<Text>) {
   [_, _, exit, exit_side, _, worn, _] = cells(lines[0]) else panic("an appearance")
   [entrance, entrance_side, _, _, _, next, _] = cells(lines[2]) else panic("an appearance")
-  var now = seconds(exit), side = exit_side, costume = worn
+  var now = seconds(exit), side = exit_side, costume = worn, meeting: Text? = none
   for step in lines[1].trim().trim_prefix(">").split(',') {
     match step.words().list() {
       ["walk", "to", to, length] => {
@@ -49,10 +49,17 @@ fn follow_gap(play: Play, lines: [Str], actor: Str, edit meetings: List<Text>) {
       ["change", "WITH", "THE", "DRESSER", "at", place, start, "to", end] => {
         expect place == side and now <= seconds(start)
         expect seconds(end) - seconds(start) == change_time(play, worn, next, true)
-        meetings.push("{seconds(start)} {seconds(end)} {side} {actor} {worn} to {next}")
+        expect meeting is none and worn != next
+        meeting = "{show(seconds(start))} {show(seconds(end))} {side} {actor} {worn} to {next}"
         (now, costume) = (seconds(end), next)
       }
-      [spare, "to", "spare"] => now += seconds(spare)
+      [spare, "to", "spare"] => {
+        needs = walk(play, exit_side, entrance_side) + change_time(play, worn, next, false)
+        late = seconds(exit) + needs - seconds(entrance)
+        alone = if late > 0 { "{show(late)} late" } else { "{show(-late)} to spare" }
+        if meeting is some(call) { meetings.push("{call} {spare} {alone}") }
+        now += seconds(spare)
+      }
       else => panic("a step")
     }
   }
@@ -62,22 +69,32 @@ fn follow_gap(play: Play, lines: [Str], actor: Str, edit meetings: List<Text>) {
 
 fn rehearse(play: Play, printed: Str) {
   var played = List<Text>(), meetings = List<Text>(), owners = Map<Text, Text>()
+  var cast = List<Text>()
   for actor in play.actors {
     lines = sheet(printed, actor.name)
+    var on_stage = 0, roles = List<Text>()
     for at in 0..lines.size by 2 {
       row = cells(lines[at])
-      played.push(row[..6].join(" "))
+      played.push(row.join(" "))
+      on_stage += seconds(row[2]) - seconds(row[0])
+      roles.push_unique(row[4])
+      expect model.is_willing(actor, play.characters.find(row[4]) else panic("a character"))
       expect owners.get_or_insert(row[4], actor.name) == actor.name
       if at > 0 {
         follow_gap(play, lines[at - 2..=at], actor.name, edit meetings)
       }
     }
+
+    cast.push("{actor.name} {show(on_stage)} {roles.join(", ")}".trim())
   }
+
+  expect sheet(printed, "The cast").map(line => cells(line).join(" ")) == cast
 
   written = play.appearances.map(each => {
     "{show(each.entrance.at)} {play.sides[each.entrance.side]} "
       + "{show(each.exit.at)} {play.sides[each.exit.side]} "
-      + "{play.characters[each.character]} {play.costumes[each.costume].name}"
+      + "{play.characters[each.character]} {play.costumes[each.costume].name} "
+      + play.scenes[each.scene]
   })
 
   expect played.sorted() == written.sorted()
@@ -87,8 +104,7 @@ fn rehearse(play: Play, printed: Str) {
     expect seconds(rows[i - 1][1]) + walk(play, rows[i - 1][2], rows[i][2]) <= seconds(rows[i][0])
   }
 
-  calls = rows.map(row => "{seconds(row[0])} {seconds(row[1])} {row[2..5].join(" ")}")
-  expect calls.sorted() == meetings.sorted()
+  expect rows.map(row => row.join(" ")).sorted() == meetings.sorted()
 }
 
 test "the sheets for small plays can be followed to the second" {
