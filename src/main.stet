@@ -45,7 +45,8 @@ fn read_play(file: cli.FileOrDash) -> Play {
   }
 }
 
-fn run(options: Options) -> Exit {
+// With no clock and no random numbers, the same file and options always give the same output.
+fn run(options: Options) -> Exit uses files.read, Stdin, Stdout {
   written = read_play(options.play)
   if options.hire > written.characters.size {
     fail bad_input("--hire asks for more actors than the play has characters")

@@ -1,5 +1,6 @@
 import ./model { Company }
 import ./planted
+import ./samples
 
 test "every play that can be cast gets a plan that passes the check" (company: Company, seed: Int) {
   play = company.play(seed)
@@ -63,6 +64,20 @@ test "whenever the effort runs out, a play that can't be cast gets true advice o
   }
 
   expect restaged > 50
+}
+
+test "a crowded scene is named, even if there's no effort to count the hires" {
+  play = samples.on_stage("""
+    character Guard: coat
+    character Thief: coat
+    actor Anke: anyone
+    scene One
+      Guard: 0:00 left to 1:00 left
+    scene Two
+      Guard: 2:00 left to 3:00 left
+      Thief: 2:00 left to 3:00 left
+    """)
+  expect decide(play, 0) == :impossible([[1, 2]], :unknown)
 }
 
 test "a play for six actors and thirty-one characters that has a plan gets one" {

@@ -62,3 +62,11 @@ expect_exit 4 chorus.play
 grep -q 'there may be one' err
 
 expect_exit 2 missing.play
+
+# Sheets that couldn't be written aren't reported as a plan.
+if [ -w /dev/full ]; then
+  code=0
+  printf 'sides left\ncostume k: on 0:01 off 0:01\ncharacter C: k\nactor A: C\nscene S\n  C: 0:00 left to 1:00 left\n' |
+    "$PROGRAM" - > /dev/full 2> err || code=$?
+  [ "$code" = 3 ] || { echo "expected exit code 3 for a full disk, but got $code: $(cat err)"; exit 1; }
+fi
