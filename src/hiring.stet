@@ -50,6 +50,7 @@ pub fn remedy(play: Play, timing: Timing, steps: Int) -> Remedy {
 
   var too_few = 0, is_sure = true
   while enough - too_few > 1 {
+    // `enough` has always been cast, and `is_sure` says how the search with `too_few` ended.
     invariant try_hiring(play, timing, enough, steps) == :possible
     invariant too_few == 0 and is_sure
       or 0 < too_few < enough

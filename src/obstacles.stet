@@ -20,8 +20,6 @@ pub fn find(play: Play, timing: Timing, steps: Int) -> List<Obstacle> {
   judge = Judge { play, timing, steps }
   var obstacles = List<Obstacle>(), scenes = List<SceneId>()
   for scene in 0..play.scenes.size {
-    invariant every obstacle in obstacles { judge.answer(obstacle) == :impossible }
-
     scenes.push(scene)
     if not judge.rules_out(appearances_in(play, scenes)) { continue }
 

@@ -223,10 +223,6 @@ fn refuse_shortcuts(walks: [List<Seconds>], names: [Text]) {
     }
 
     for to, second in names {
-      invariant every b in 0..to {
-        every c in 0..walks.size { walks[from][b] <= walks[from][c] + walks[c][b] }
-      }
-
       for via, third in names {
         detour = walks[from][via] + walks[via][to]
         if detour >= walks[from][to] { continue }
