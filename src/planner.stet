@@ -18,7 +18,11 @@ pub type Verdict =
 // Fails if `steps` aren't enough to tell whether the play can be cast.
 pub fn decide(play: Play, steps: Int) -> Verdict {
   // Nobody is told to hire, and no scene is blamed, unless a search has run to its end in vain.
-  claim if succeeds and result is :impossible(_, _) { search.solve returned none }
+  claim if succeeds and result is :impossible(_, _) {
+    any search.solve(searched, _) returned found {
+      found is none and searched.play == play and searched.appearances == play.all_appearances()
+    }
+  }
 
   timing = Timing(play)
   puzzle = Puzzle.whole(play, timing)
