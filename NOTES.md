@@ -13,7 +13,7 @@ SPEC.md is a brief, so these were decided without the owner. Each answer affects
 1. Each character belongs to exactly one actor, who is willing to play them.
 2. Nobody is needed on stage as two people at once.
 3. Every gap between an exit and that actor's next entrance covers the costume change and the backstage walk, to the second.
-4. The dresser helps one person at a time, and has time to walk from one to the next.
+4. The dresser helps one person at a time, and has time to walk from one to the next. Each call is for a real change of costume, and no change has two.
 5. We're never told to hire someone if we could have managed, and the scenes that get the blame really can't be cast.
 
 ## Other rules
@@ -21,6 +21,7 @@ SPEC.md is a brief, so these were decided without the owner. Each answer affects
 - No margin is added. A gap with 0:00 to spare is allowed, even between two characters who share a costume.
 - A character's own exit and return need the walk and any change, just as two roles do.
 - If no number of hires would help, only the scenes that cause that are shown.
+- A diagnosis counts only the blamed appearances, so more characters may be on stage than it names.
 - A character who never comes on stage, or is on stage twice at once, is a mistake in the file. A file with no actors isn't, and gets told how many it needs.
 - `--hire` can't exceed the number of characters.
 - The same file and options always give the same output.

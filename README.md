@@ -93,13 +93,28 @@ If the Queen enters six seconds sooner, it no longer works:
 Each section is pared down to the appearances that make the trouble, as far as the effort allows. A second problem in the same scene, or one that's very hard to pin down, may only show once the others are mended.
 
 ## How sure it is
-**Checked on every run, by a check that's proved.** The search only proposes a plan. The check is proved to accept just the plans that keep these rules (src/plan.stet and src/rules.stet), and the program stops rather than print any other.
+**Checked on every run, by a check that's proved.** The search only proposes a plan. The check is proved to accept just the plans that keep these rules (src/plan.stet and src/rules.stet), and the program stops rather than print any other. The proof starts from the play as it was read, and stops at the plan, before it's printed.
 - Each character belongs to exactly one actor, who is willing to play them.
-- Nobody is on stage as two people at once.
+- Nobody is on stage as two people at once, or due with the dresser while on stage.
 - Every gap covers the costume change and the backstage walk, to the second.
 - The dresser helps one person at a time, and has time to walk to the next.
+- The dresser is only called for a real change of costume, and only once for each.
+
+**Proved: a search that gives up is never taken for a no.** These proofs take a finished search at its word. Setting each search up, its answer, and the way from there to the printed words are only tested.
+- A play is only refused once a search has ruled it out.
+- "You need N more" is only concluded if one search found a casting with N hires, and another ruled out one fewer. If the second gave up, the answer is "at most N".
+- "No number of actors would help" is only concluded if a search ruled out a hire for every character.
+- What gets the blame is a part of the play that a search ruled out, or else the whole play.
+
+**Also proved.**
+- The dresser's evening is planned a rush at a time. Splitting it loses no change, and leaves time for any walk between one rush and the next.
+- The parser's test for shortcuts refuses just the walks that a detour beats. No play can hold such a walk, which is checked at run time.
+
+The compiler keeps the clock and the system's random numbers out of the planning, so an answer can be repeated.
 
 **Only tested.**
-- That a casting is found if there is one, that the blamed scenes can't be cast, that the number of hires is the least, and that a casting called the most even is so. These are compared with trying every casting, on hundreds or thousands of small plays. If the number of hires or the evenness is left in doubt, the output says so.
-- That the dresser's free time goes to the tightest changes.
-- Reading the play file, and printing the sheets. A test follows the printed sheets with a stopwatch.
+- That a casting is found if there is one, that the blamed scenes can't be cast, that the number of hires is the least, and that a casting called the most even is so. These are compared with trying every casting, on hundreds or thousands of plays with up to six actors and eight characters, and again with the effort running out part way. If the number of hires or the evenness is left in doubt, the output says so.
+- At six actors and thirty-one characters, only that a play written around a known plan gets a plan, and that no more hires are demanded than actors have dropped out of it.
+- That the dresser's round is found if there is one, against trying every order, and that free time goes to the tightest changes, against trying every second.
+- Reading the play file, by reading back generated plays.
+- Printing. A test follows the sheets with a stopwatch, and another works out each line of a diagnosis afresh.
