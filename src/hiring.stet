@@ -41,6 +41,14 @@ pub fn remedy(play: Play, timing: Timing, steps: Int) -> Remedy {
     :unknown => try_hiring(play, timing, play.characters.size, steps) == :unknown
   }
 
+  // No smaller number is passed over. Each was searched in vain, or a larger one was ruled out.
+  claim if result is :hire_at_most(count) {
+    every fewer in 1..count {
+      try_hiring(play, timing, fewer, steps) != :possible
+        or any more in fewer + 1..count { try_hiring(play, timing, more, steps) == :impossible }
+    }
+  }
+
   var enough = play.characters.size
   match try_hiring(play, timing, enough, steps) {
     :possible => {}

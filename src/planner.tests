@@ -1,4 +1,6 @@
+import random
 import ./model { Company }
+import ./parser
 import ./planted
 import ./samples
 
@@ -64,6 +66,33 @@ test "whenever the effort runs out, a play that can't be cast gets true advice o
   }
 
   expect restaged > 50
+}
+
+const farce: [u8] = embed "../test/farce.play"
+
+// Small plays won't do here, since their searches seldom give up on one number and not on a larger.
+test "the advice is the fewest hires that get a plan with the same effort" {
+  written = parser.parse(farce.utf8_lossy())
+  var doubtful = 0
+  for seed in 0..30 {
+    var rng = random.new(seed)
+    play = Play { ..written, actors: rng.sample(written.actors, rng.below(7)) }
+    steps = rng.between(50_000, 1_500_000)
+    verdict = decide(play, steps) catch _ { continue }
+    :impossible(_, :hire(advised) | :hire_at_most(advised)) = verdict else continue
+    for count in 1..=advised {
+      expect gets_plan(hiring.with_hires(play, count), steps) == (count == advised)
+    }
+
+    doubtful += Int(verdict is :impossible(_, :hire_at_most(_)))
+  }
+
+  expect doubtful > 5
+}
+
+fn gets_plan(play: Play, steps: Int) -> Bool {
+  verdict = decide(play, steps) catch _ { return false }
+  verdict is :cast(_, _)
 }
 
 test "a crowded scene is named, even if there's no effort to count the hires" {
