@@ -9,7 +9,7 @@
 |-|-|
 | `PLAY` | The play file, or `-` for standard input. |
 | `--hire N` | Add N actors who will play anyone. |
-| `--effort N` | Search N times as long. For a play of this size, the default takes a few seconds. |
+| `--effort N` | Search N times as long. For a play of this size, the default takes a few seconds, or that long for each number of hires that's hard to settle. |
 
 It exits with 0 for a plan, 1 if the play can't be cast, 2 for a mistake in the input, 3 if the output couldn't be written, and 4 if the search gave up without an answer either way.
 
@@ -102,7 +102,7 @@ Each section is pared down to the appearances that make the trouble, as far as t
 
 **Proved: a search that gives up is never taken for a no.** These proofs take a finished search at its word. Setting each search up, its answer, and the way from there to the printed words are only tested.
 - A play is only refused once a search has ruled it out.
-- "You need N more" is only concluded if one search found a casting with N hires, and another ruled out one fewer. If the second gave up, the answer is "at most N".
+- "You need N more" is only concluded if one search found a casting with N hires, and another ruled out one fewer. If the second gave up, the answer is "at most N", and every smaller number that isn't ruled out was tried.
 - "No number of actors would help" is only concluded if a search ruled out a hire for every character.
 - What gets the blame is a part of the play that a search ruled out, or else the whole play.
 

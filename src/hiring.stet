@@ -56,25 +56,40 @@ pub fn remedy(play: Play, timing: Timing, steps: Int) -> Remedy {
     :unknown => return :unknown
   }
 
-  var too_few = 0, is_sure = true
+  var too_few = 0
   while enough - too_few > 1 {
-    // `enough` has always been cast, and `is_sure` says how the search with `too_few` ended.
     invariant try_hiring(play, timing, enough, steps) == :possible
-    invariant too_few == 0 and is_sure
-      or 0 < too_few < enough
-        and try_hiring(play, timing, too_few, steps) == if is_sure { :impossible } else { :unknown }
+    invariant too_few == 0
+      or 0 < too_few < enough and try_hiring(play, timing, too_few, steps) == :impossible
 
     count = (too_few + enough) / 2
-    answer = try_hiring(play, timing, count, steps)
-    if answer == :possible {
-      enough = count
-    } else {
-      too_few = count
-      is_sure = answer == :impossible
+    match try_hiring(play, timing, count, steps) {
+      :possible => enough = count
+      :impossible => too_few = count
+      :unknown => break
     }
   }
 
-  if is_sure { :hire(enough) } else { :hire_at_most(enough) }
+  // A search that gave up says nothing about fewer hires, so any that are left are tried in turn.
+  for count in too_few + 1..enough {
+    invariant 0 <= too_few < count
+    invariant too_few == 0 or try_hiring(play, timing, too_few, steps) == :impossible
+    invariant every tried in too_few + 1..count {
+      try_hiring(play, timing, tried, steps) == :unknown
+    }
+
+    match try_hiring(play, timing, count, steps) {
+      :possible => return hire_between(too_few, count)
+      :impossible => too_few = count
+      :unknown => {}
+    }
+  }
+
+  hire_between(too_few, enough)
+}
+
+fn hire_between(too_few: Size, enough: Size) -> Remedy {
+  if enough - too_few > 1 { :hire_at_most(enough) } else { :hire(enough) }
 }
 
 fn try_hiring(play: Play, timing: Timing, count: Size, steps: Int) -> Answer {

@@ -33,11 +33,12 @@ pub fn decide(play: Play, steps: Int) -> Verdict {
 }
 
 fn diagnose(play: Play, timing: Timing, steps: Int) -> Verdict {
-  share = steps / 20  // Explaining takes many searches, so each gets less.
-  remedy = hiring.remedy(play, timing, share)
+  // Each number of hires gets the effort that a run with that many would.
+  remedy = hiring.remedy(play, timing, steps)
 
   // If hiring can't help, the scenes to show are those that would defeat any company.
   company = hiring.with_hires(play, if remedy == :restage { play.characters.size } else { 0 })
+  share = steps / 20  // Explaining takes many searches, so each gets less.
   :impossible(obstacles.find(company, timing, share), remedy)
 }
 
