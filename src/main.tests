@@ -54,6 +54,25 @@ test "a free dresser helps with a change that leaves under a minute to spare" wi
   })
 }
 
+test "a change with minutes to spare waits for one with none" with scenarios {
+  with_tool(() => {
+    ran = run_on_stage("""
+      costume corset: on 6:00 off 0:20, with dresser on 0:15 off 0:05
+      character Queen: coat
+      character Guard: coat
+      actor Anke: Queen
+      actor Bo: Guard
+      scene One
+        Queen: 0:00 left to 1:00 right
+        Guard: 0:00 left to 1:00 left
+        Guard: 2:00 left to 7:00 left, in gown
+        Queen: 6:00 right to 7:00 left, in corset
+      """)
+    expect ran.stdout.contains("WITH THE DRESSER at left (1:00 to 1:20), 0:40 to spare")
+    expect ran.stdout.contains("WITH THE DRESSER at right (1:50 to 2:10), 3:50 to spare")
+  })
+}
+
 test "an actor or a dresser with nothing to do is told so" with scenarios {
   with_tool(() => {
     ran = run_on_stage("""
