@@ -196,6 +196,69 @@ fn could_have_helped(walks: Walks, gap: Gap, others: [Call]) -> Bool {
   false
 }
 
+// Returns the calls as late as they can be. One only moves if it still leaves a minute to spare.
+fn at_latest(walks: Walks, gaps: [Gap], take calls: List<Call>) -> List<Call> {
+  for i in reverse 0..calls.size {
+    gap = gaps[calls[i].to]
+    loop {
+      later = Call { ..calls[i], start: calls[i].start + 1, end: calls[i].end + 1 }
+      if not leaves_a_minute(walks, gap, later) { break }
+      if calls.get(i + 1) is some(next) and not can_follow(walks, later, next) { break }
+      calls[i] = later
+    }
+  }
+
+  calls
+}
+
+fn leaves_a_minute(walks: Walks, gap: Gap, call: Call) -> Bool {
+  ready_after(walks, gap, call) is some(ready) and ready + 60 <= gap.entrance.at
+}
+
+// Tries every point in the round, with the calls after it put off as far as they can be.
+fn could_have_made_room(walks: Walks, gaps: [Gap], gap: Gap, others: [Call]) -> Bool {
+  latest = at_latest(walks, gaps, others)
+  any at in 0..=others.size { could_have_helped(walks, gap, others[..at] + latest[at..]) }
+}
+
+// Makes a busy few minutes in which some costumes can't be managed alone, however long the gap.
+fn gaps_with_corsets(walks: Walks, edit rng: Rng) -> List<Gap> {
+  busy_gaps(walks, edit rng).map(gap => {
+    if rng.chance(0.4) { Gap { ..gap, change_alone: 300 } } else { gap }
+  })
+}
+
+test "a quick change never goes without help for calls that could comfortably wait" {
+  var put_off = 0, crowded_out = 0
+  for seed in 0..2000 {
+    var rng = random.new(seed), effort = Effort(1_000_000)
+    walks = model.random_walks(edit rng)
+    gaps = gaps_with_corsets(walks, edit rng)
+    needed = schedule(walks, gaps.filter(gap => leeway(gap) < 0), edit effort) else continue
+    var calls = copy needed
+    add_spare_help(walks, gaps, edit calls)
+    expect is_round(walks, gaps, calls)
+    put_off += count_put_off(walks, gaps, needed, calls)
+    for gap in gaps.filter(each => 0 <= leeway(each) < 60) {
+      if calls.any(call => call.to == gap.to) { continue }
+      as_tight = calls.filter(call => leeway(gaps[call.to]) <= leeway(gap))
+      expect not could_have_made_room(walks, gaps, gap, as_tight)
+      crowded_out += 1
+    }
+  }
+
+  expect put_off > 100 and crowded_out > 300
+}
+
+// Checks that each needed call is still made, either as it was or with a minute to spare.
+fn count_put_off(walks: Walks, gaps: [Gap], needed: [Call], calls: [Call]) -> Int {
+  kept = calls.filter(call => leeway(gaps[call.to]) < 0)
+  expect kept.map(call => (call.to, call.side)) == needed.map(call => (call.to, call.side))
+  moved = kept.filter(call => not needed.has(call))
+  expect moved.all(call => leaves_a_minute(walks, gaps[call.to], call))
+  moved.size
+}
+
 test "a change with under a minute to spare goes without help only for one that's as tight" {
   var helped = 0, crowded_out = 0
   for seed in 0..1000 {
