@@ -17,7 +17,7 @@ SPEC.md is a brief, so these were decided without the owner. Each answer affects
 5. We're never told to hire someone if we could have managed, and the scenes that get the blame really can't be cast.
 
 ## Other rules
-- The dresser first covers every change that can't be made alone. Free time then goes to changes with under a minute to spare, tightest first, if that gets the actor ready sooner and delays no other call.
+- The dresser first covers every change that can't be made alone. Free time then goes to changes with under a minute to spare, tightest first, if that gets the actor ready sooner. Other calls are put off to make room, as long as each still leaves a minute to spare. They keep their order and their sides.
 - No margin is added. A gap with 0:00 to spare is allowed, even between two characters who share a costume.
 - A character's own exit and return need the walk and any change, just as two roles do.
 - If no number of hires would help, only the scenes that cause that are shown.

@@ -3,7 +3,7 @@ import bitset { BitSet }
 import ./effort { Effort }
 import ./gap { Gap }
 import ./plan { Call }
-import ./play { SideId, Walks }
+import ./play { AppearanceId, SideId, Walks }
 
 // Returns a call for each gap, in order of time, or none if no dresser could make them all.
 pub fn schedule(walks: Walks, gaps: [Gap], edit effort: Effort) -> List<Call>? {
@@ -123,20 +123,45 @@ fn Round.finish_after(edit self, index: Size, call: Call, edit effort: Effort) -
 const comfortable_seconds = 60
 
 // Gives the dresser's free time to the quick changes that could be managed alone, tightest first.
-// No call is moved to make room, so a quicker change never waits for a slower one.
+// `gaps` has to include the gap of each call.
 pub fn add_spare_help(walks: Walks, gaps: [Gap], edit calls: List<Call>) {
+  gap_before = Map.of(gaps, gap => (gap.to, gap))
   quick = gaps.filter(gap => 0 <= gap.spare_alone() < comfortable_seconds)
-  for gap in quick.sorted_by(gap => gap.spare_alone()) { squeeze_in(walks, gap, edit calls) }
+  for gap in quick.sorted_by(gap => gap.spare_alone()) {
+    squeeze_in(walks, gap_before, gap, edit calls)
+  }
 }
 
-fn squeeze_in(walks: Walks, gap: Gap, edit calls: List<Call>) {
+fn squeeze_in(walks: Walks, gap_before: Map<AppearanceId, Gap>, gap: Gap, edit calls: List<Call>) {
   for position in 0..=calls.size {
     for side in gap.sides() {
       call = gap.earliest_call(side, arrival(walks, calls[..position], side)) else continue
-      is_worth_waiting_for = gap.spare_after(call) > gap.spare_alone()
-      delays_next =
-        calls.get(position) is some(next) and arrival(walks, [call], next.side) > next.start
-      if is_worth_waiting_for and not delays_next { return calls.insert(position, call) }
+      if gap.spare_after(call) <= gap.spare_alone() { continue }
+      rest = lead_with(walks, gap_before, call, calls[position..]) else continue
+      calls.truncate(position)
+      return calls.extend(rest)
     }
   }
+}
+
+// Returns `first` and then the `others`, which are put off as far as it takes. Returns none if one
+// that's put off would no longer be comfortable.
+fn lead_with(
+  walks: Walks,
+  gap_before: Map<AppearanceId, Gap>,
+  first: Call,
+  others: [Call],
+) -> List<Call>? {
+  var calls: List<Call> = [first]
+  for index, call in others {
+    ready = arrival(walks, calls, call.side)
+    if ready <= call.start { return calls + others[index..] }
+
+    gap = gap_before.get(call.to) else panic("each call is for one of the gaps")
+    later = try gap.earliest_call(call.side, ready)
+    if gap.spare_after(later) < comfortable_seconds { return none }
+    calls.push(later)
+  }
+
+  calls
 }

@@ -154,11 +154,11 @@ test "spare help goes to the tighter of two changes, and not to a leisurely one"
   expect with_spare_help(gaps, []) == "#2 side 1 at 0"
 }
 
-test "spare help never delays a call, or makes an actor later than they'd be alone" {
+test "spare help never delays a tight call, or makes an actor later than they'd be alone" {
   needed = Call { from: 9, to: 9, side: 0, start: 19, end: 39 }
-  gap = change(1, (0, 0), (100, 0))
-  expect with_spare_help([gap], [needed]) == "#9 side 0 at 19, #1 side 0 at 39"
-  expect with_spare_help([gap], [Call { ..needed, end: 40 }]) == "#9 side 0 at 19"
+  gaps = [change(1, (0, 0), (100, 0)), change(9, (19, 0), (70, 0))]
+  expect with_spare_help(gaps, [needed]) == "#9 side 0 at 19, #1 side 0 at 39"
+  expect with_spare_help(gaps, [Call { ..needed, end: 40 }]) == "#9 side 0 at 19"
 }
 
 // Makes a busy few minutes. A few changes need the dresser, and the rest leave up to 1:10 to spare.
@@ -230,7 +230,7 @@ fn gaps_with_corsets(walks: Walks, edit rng: Rng) -> List<Gap> {
 
 test "a quick change never goes without help for calls that could comfortably wait" {
   var put_off = 0, crowded_out = 0
-  for seed in 0..2000 {
+  for seed in 0..3000 {
     var rng = random.new(seed), effort = Effort(1_000_000)
     walks = model.random_walks(edit rng)
     gaps = gaps_with_corsets(walks, edit rng)
