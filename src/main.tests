@@ -142,6 +142,26 @@ test "a crowded scene and an unwanted role are each explained" with scenarios {
   })
 }
 
+test "a crowd is counted in full, though fewer would force a hire" with scenarios {
+  with_tool(() => {
+    ran = run_on_stage("""
+      character Guard: coat
+      character Thief: coat
+      character Cook: coat
+      character Bear: coat
+      actor Anke: anyone
+      scene Finale
+        Guard: 0:00 left to 1:00 left
+        Thief: 0:00 left to 1:00 left
+        Cook: 0:00 left to 1:00 left
+        Bear: 0:00 left to 1:00 left
+      """)
+    expect ran.stdout.lines().filter(line => line.starts_with("At "))
+      == ["At 0:00, 4 characters are on stage together, including Cook and Bear."]
+    expect ran.stdout.contains("You need 3 more actors.")
+  })
+}
+
 test "the advice counts those already hired, and following it gives a plan" with scenarios {
   with_tool(() => {
     no_company = """
