@@ -65,7 +65,7 @@ fn expected_table(play: Play, blamed: [Appearance]) -> List<Text> {
 }
 
 // Watches the stage a second at a time. A crowd is at its fullest when someone is about to leave,
-// and it's dated from when the last of them came on.
+// and it's dated from when the last of them came on. The count is of everyone, blamed or not.
 fn expected_crowds(play: Play, blamed: [Appearance]) -> List<Text> {
   var lines = List<Text>()
   last_exit = blamed.map(each => each.exit.at).max() else return lines
@@ -77,7 +77,9 @@ fn expected_crowds(play: Play, blamed: [Appearance]) -> List<Text> {
 
     if grew_at.take() is some(since) and present.size > 1 {
       names = listed(present.map(each => play.characters[each.character]))
-      lines.push("At {show(since)}, {present.size} characters are on stage together: {names}.")
+      count = play.appearances.count(each => each.entrance.at <= since < each.exit.at)
+      link = if count == present.size { ":" } else { ", including" }
+      lines.push("At {show(since)}, {count} characters are on stage together{link} {names}.")
     }
   }
 
@@ -154,7 +156,9 @@ test "every figure and sentence of a diagnosis is true of the play, and none is 
     printed += check_diagnosis(play, obstacles.find(play, Timing(play), 1_000_000))
   }
 
-  for kind in ["on stage together", "Nobody is", "Only", "needs the dresser", "0:01 short", " + "] {
+  for kind in [
+    "together:", "including", "Nobody is", "Only", "needs the dresser", "0:01 short", " + ",
+  ] {
     expect printed.count(kind) > 10
   }
 }
