@@ -21,7 +21,7 @@ SPEC.md is a brief, so these were decided without the owner. Each answer affects
 - No margin is added. A gap with 0:00 to spare is allowed, even between two characters who share a costume.
 - A character's own exit and return need the walk and any change, just as two roles do.
 - If no number of hires would help, only the scenes that cause that are shown.
-- A diagnosis counts only the blamed appearances, so more characters may be on stage than it names.
+- A diagnosis counts everyone who is on stage at a crowded moment, but only names the blamed.
 - A character who never comes on stage, or is on stage twice at once, is a mistake in the file. A file with no actors isn't, and gets told how many it needs.
 - `--hire` can't exceed the number of characters.
 - The same file and options always give the same output.

@@ -46,7 +46,8 @@ fn in_words(names: [Text]) -> Text {
   if names.size == 1 { last } else { "{names[..names.size - 1].join(", ")} and {last}" }
 }
 
-// Says who is on stage together, at each moment when the stage is at its fullest.
+// Says which of the blamed are on stage together, each time that they're at their most, and how
+// many characters are on stage in all.
 fn crowds(play: Play, obstacle: [AppearanceId]) -> Text {
   appearances = obstacle.map(id => play.appearances[id])
   var lines = ""
@@ -58,7 +59,9 @@ fn crowds(play: Play, obstacle: [AppearanceId]) -> Text {
     if present.size < 2 or will_grow { continue }
 
     names = present.map(each => play.characters[each.character])
-    lines += "At {show(now)}, {names.size} characters are on stage together: {in_words(names)}.\n"
+    count = play.appearances.count(each => each.entrance.at <= now < each.exit.at)
+    link = if count > names.size { ", including" } else { ":" }
+    lines += "At {show(now)}, {count} characters are on stage together{link} {in_words(names)}.\n"
   }
 
   lines
