@@ -61,6 +61,21 @@ awk 'BEGIN {
 expect_exit 4 chorus.play
 grep -q 'there may be one' err
 
+# An easy play is answered at once, however much effort is allowed.
+cat > duet.play <<'END'
+sides left
+costume coat: on 0:01 off 0:01
+character Guard: coat
+character Thief: coat
+actor Anke: anyone
+actor Bo: anyone
+scene One
+  Guard: 0:00 left to 1:00 left
+  Thief: 2:00 left to 4:00 left
+END
+timeout 20 "$PROGRAM" duet.play --effort 1000000 > out || { echo "no plan for duet.play in 20 s"; exit 1; }
+expect_count 1 '^No casting that works'
+
 expect_exit 2 missing.play
 
 # Sheets that couldn't be written aren't reported as a plan.
