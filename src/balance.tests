@@ -31,6 +31,16 @@ test "a search that's cut short still gives a casting that works" (seed: Int, st
   expect balance(play, 0)?.is_best == false
 }
 
+// Up to the largest --effort. Spending even a thousandth of that would break the test's time limit.
+test "an easy play is settled without using up a large effort" {
+  (company, digits) = (each(Company.all), each(9..=15))
+  for seed in 0..10 {
+    play = company.play(seed)
+    balanced = balance(play, 2 * Int(10).pow(digits)) else continue
+    expect balanced.is_best and model.is_most_even(play, balanced.casting)
+  }
+}
+
 const ringbahn: [u8] = embed "../examples/ringbahn.play"
 
 test "the others are evened out when a lead dwarfs them" {
