@@ -22,9 +22,8 @@ pub fn even_out(finished: Draft, steps: Int) -> Balanced {
   var rng = random.new(0)
   blank = Draft(finished.puzzle)
 
-  // Small trades find a good casting quickly, which then cuts the full search short. The early
-  // rounds are brief, so that an easy play is answered at once.
-  for share in [steps / 2048, steps / 128, steps / 16, steps / 2] {
+  // Small trades find a good casting quickly, which then cuts the full search short.
+  for share in rounds(steps) {
     best.trade_roles(blank, share, edit rng)
     var effort = Effort(share)
     if best.recast(blank, blank.puzzle.roles, edit effort) {
@@ -33,6 +32,15 @@ pub fn even_out(finished: Draft, steps: Int) -> Balanced {
   }
 
   Balanced { casting: best.casting, is_best: false }
+}
+
+const brief_steps = 1_000_000
+
+// Returns each round's effort. The first is always brief, so that an easy play is answered at once.
+fn rounds(steps: Int) -> List<Int> {
+  var shares: List<Int> = [steps / 2048, steps / 128, steps / 16, steps / 2]
+  while shares[0] > brief_steps { shares.insert(0, shares[0] / 16) }
+  shares
 }
 
 type Best {
