@@ -79,3 +79,8 @@ test "later hires get new names" {
   play = Play { ..model.small_play(0), actors: [] }
   expect with_hires(with_hires(play, 1), 1).actors.map(actor => actor.name) == ["Hire 1", "Hire 2"]
 }
+
+test "a hire doesn't get an actor's name in another case" {
+  play = Play { ..model.small_play(0), actors: [Actor { name: "HIRE 1", willing: :only([0]) }] }
+  expect with_hires(play, 1).actors.map(actor => actor.name) == ["HIRE 1", "Hire 2"]
+}

@@ -146,6 +146,13 @@ test "a wrong declaration is refused with its line" {
   expect_refusal("scene", "this scene needs a name")
 }
 
+test "a character can't be taken for the word anyone, in any case" {
+  expect_refusal(
+    "character {each("anyone", "Anyone", "ANYONE but Guard")}: uniform",
+    `a character's name can't have a comma, or begin with "anyone"`,
+  )
+}
+
 test "a wrong appearance is refused with its line" {
   expect_refusal("  Guard: 5:00 left to 5:00 left", "the exit has to come after the entrance")
   expect_refusal("  Guard: 4:29 left to 5:00 left", "Guard is already on stage at 4:29")
