@@ -23,5 +23,6 @@ SPEC.md is a brief, so these were decided without the owner. Each answer affects
 - If no number of hires would help, only the scenes that cause that are shown.
 - A diagnosis counts everyone who is on stage at a crowded moment, but only names the blamed.
 - A character who never comes on stage, or is on stage twice at once, is a mistake in the file. A file with no actors isn't, and gets told how many it needs.
+- A character's name can't have a comma, or begin with the word "anyone" in any case.
 - `--hire` can't exceed the number of characters.
 - The same file and options always give the same output.

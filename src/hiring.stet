@@ -1,4 +1,5 @@
 // Works out how many more actors a play needs.
+import unicode
 import ./play { Actor, Play }
 import ./puzzle { Puzzle }
 import ./search { Answer }
@@ -16,11 +17,12 @@ pub fn with_hires(play: Play, count: Size) -> Play {
   claim result.actors.size == play.actors.size + count and play.actors.is_prefix_of(result.actors)
   claim every hire in result.actors[play.actors.size..] { hire.willing == :anyone_but([]) }
 
+  taken = Set.of(play.actors.map(actor => unicode.name_key(actor.name)))
   var actors = copy play.actors, number = 0
   while actors.size < play.actors.size + count {
     number += 1
     name = "Hire {number}"
-    if not actors.any(actor => actor.name == name) {
+    if not taken.has(unicode.name_key(name)) {
       actors.push(Actor { name, willing: :anyone_but([]) })
     }
   }

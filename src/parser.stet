@@ -137,7 +137,7 @@ fn Parser.read_character(edit self, text: Str) {
   name = @characters.declare(before)
 
   // An actor's list couldn't name such a character.
-  if name.has(',') or name.words().first() == "anyone" {
+  if name.has(',') or unicode.name_key(name).words().first() == "anyone" {
     fail Invalid { message: "a character's name can't have a comma, or begin with \"anyone\"" }
   }
 
