@@ -24,6 +24,9 @@ pub fn decide(play: Play, steps: Int) -> Verdict {
     }
   }
 
+  // A plan keeps the rules of this very play, with no actor added and no cue moved.
+  claim if succeeds and result is :cast(plan, _) { plan.play == play }
+
   timing = Timing(play)
   puzzle = Puzzle.whole(play, timing)
   var effort = Effort(steps)
@@ -43,6 +46,8 @@ fn diagnose(play: Play, timing: Timing, steps: Int) -> Verdict {
 }
 
 fn dress(play: Play, casting: [ActorId], steps: Int) -> Plan {
+  claim if succeeds { result.play == play }
+
   gaps = gap.of_casting(play, casting)
   var effort = Effort(steps)
   var calls = dresser.schedule(
