@@ -1,13 +1,15 @@
 # Notes
 
 ## Open questions
-SPEC.md is a brief, so these were decided without the owner. Each answer affects which plays can be cast.
+SPEC.md is a brief, so these were decided without the owner. The first five affect the casting.
 
 - **Does the dresser have to walk too?** Taken as yes, at the actors' pace. The dresser starts the evening wherever the first call is.
 - **Where does a change happen?** In one piece, either at the side of the exit, before the walk, or at the side of the entrance, after it. Nobody changes while walking, and the dresser stays for the whole change.
 - **Is a costume a single garment?** Taken as no. It's a look, and each actor who needs it has a copy, waiting at the right side.
 - **What is "even" stage time?** The least sum of the squares of the actors' times, so that the others are still evened out when one lead dwarfs them. It counts for more than roomy changes do.
 - **What will a hired actor play?** Anyone.
+- **How much time to spare is enough?** A minute. It decides who gets the dresser's free time, and whose call may be put off. The casting ignores it, so a plan may have gaps with 0:00 to spare that another would avoid.
+- **May the search give up?** Taken as yes, with exit code 4. It can happen at six actors, if nearly every change needs the dresser. If some thirty actors need the dresser at once, a larger `--effort` may never settle it, and each unit of effort takes about 60 MB more memory.
 
 ## Rules that must always hold
 1. Each character belongs to exactly one actor, who is willing to play them.
@@ -25,4 +27,6 @@ SPEC.md is a brief, so these were decided without the owner. Each answer affects
 - A character who never comes on stage, or is on stage twice at once, is a mistake in the file. A file with no actors isn't, and gets told how many it needs.
 - A character's name can't have a comma, or begin with the word "anyone" in any case.
 - `--hire` can't exceed the number of characters.
+- The number of hires that's advised is the smallest `--hire` that gets a plan with the same `--effort`.
+- A larger `--effort` searches afresh, so a casting that isn't known to be the most even may come out slightly less even.
 - The same file and options always give the same output.

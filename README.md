@@ -114,7 +114,7 @@ The compiler keeps the clock and the system's random numbers out of the planning
 
 **Only tested.**
 - That a casting is found if there is one, that the blamed scenes can't be cast, that the number of hires is the least, and that a casting called the most even is so. These are compared with trying every casting, on hundreds or thousands of plays with up to six actors and eight characters, and again with the effort running out part way. If the number of hires or the evenness is left in doubt, the output says so.
-- At six actors and thirty-one characters, only that a play written around a known plan gets a plan, and that no more hires are demanded than actors have dropped out of it.
-- That the dresser's round is found if there is one, against trying every order, and that free time goes to the tightest changes, against trying every second.
+- At six actors and thirty-one characters, only that a play written around a known plan gets a plan, and that no more hires are demanded than actors have dropped out of it. On one hard play, that no fewer hires than advised would get a plan.
+- That the dresser's round is found if there is one, against trying every order, and that free time goes to the tightest changes, with comfortable calls put off for them, against trying every second.
 - Reading the play file, by reading back generated plays.
 - Printing. A test follows the sheets with a stopwatch, and another works out each line of a diagnosis afresh.
