@@ -1,26 +1,28 @@
 # Notes
 
 ## Open questions
-SPEC.md is a brief, so these were decided without the owner. The first five affect the casting.
-
-- **Does the dresser have to walk too?** Taken as yes, at the actors' pace. The dresser starts the evening wherever the first call is.
-- **Where does a change happen?** In one piece, either at the side of the exit, before the walk, or at the side of the entrance, after it. Nobody changes while walking, and the dresser stays for the whole change.
-- **Is a costume a single garment?** Taken as no. It's a look, and each actor who needs it has a copy, waiting at the right side.
-- **What is "even" stage time?** The least sum of the squares of the actors' times, so that the others are still evened out when one lead dwarfs them. It counts for more than roomy changes do.
-- **What will a hired actor play?** Anyone.
-- **How much time to spare is enough?** A minute. It decides who gets the dresser's free time, and whose call may be put off. The casting ignores it, so a plan may have gaps with 0:00 to spare that another would avoid.
-- **May the search give up?** Taken as yes, with exit code 4. It can happen at six actors, if nearly every change needs the dresser. If some thirty actors need the dresser at once, a larger `--effort` may never settle it, and each unit of effort takes about 60 MB more memory.
+- **Is a change or a walk that takes 0:00 still one?** Taken as yes, as on the actors' sheets. An own return is only left out of "The script leaves less for these" if it keeps both its costume and its side.
+- **Does the 1:00 limit of `--margin most` apply to the margin that a refusal offers?** Taken as no, since that one is called the widest. A play that's refused at 5:00 may be offered 2:30.
 
 ## Rules that must always hold
 1. Each character belongs to exactly one actor, who is willing to play them.
 2. Nobody is needed on stage as two people at once.
-3. Every gap between an exit and that actor's next entrance covers the costume change and the backstage walk, to the second.
+3. Every gap between an exit and that actor's next entrance covers the costume change, the backstage walk and any wait for the dresser, and then has what it's owed, to the second. It's owed the margin, even between two characters who share a costume and a side. But if the actor next enters as the same character, it's owed no more than it would have with the dresser to itself, and never less than 0:00.
 4. The dresser helps one person at a time, and has time to walk from one to the next. Each call is for a real change of costume, and no change has two.
-5. We're never told to hire someone if we could have managed, and the scenes that get the blame really can't be cast.
+5. We're never told to hire someone if we could have managed and kept the margin, and the scenes that get the blame really can't be cast with it.
+6. A margin that's offered gets a plan with the same effort, and one that's called the widest is so.
+7. A margin of 0:00 is the same as none, in its answer and its speed.
 
 ## Other rules
-- The dresser first covers every change that can't be made alone. Free time then goes to changes with under a minute to spare, tightest first, if that gets the actor ready sooner. Other calls are put off to make room, as long as each still leaves a minute to spare. They keep their order and their sides.
-- No margin is added. A gap with 0:00 to spare is allowed, even between two characters who share a costume.
+- The dresser walks at the actors' pace, starts the evening wherever the first call is, and needs no margin between calls.
+- A change happens in one piece, either at the side of the exit, before the walk, or at the side of the entrance, after it. The dresser stays for all of it.
+- A costume is a look. Each actor who needs it has a copy, waiting at the right side.
+- The most even casting has the least sum of the squares of the actors' times, among those that keep the margin. Room beyond the margin doesn't count.
+- The dresser first covers every change that can't have what it's owed alone. Free time then goes to changes with under a minute to spare, tightest first, if that gets the actor ready sooner. Other calls are put off to make room, as long as each still leaves a minute to spare, and what it's owed. They keep their order and their sides.
+- Unless a margin is asked for, a gap with 0:00 to spare is allowed.
+- Printed times are the true ones, with the margin counted in what's to spare. Only a diagnosis's "short" counts what a gap is owed.
+- `most` is only for the option, and a wrong margin line is a mistake even if the option replaces it.
+- If the play can't be cast at 0:00, or that search gives up, `--margin most` answers as if there were no margin.
 - A character's own exit and return need the walk and any change, just as two roles do.
 - If no number of hires would help, only the scenes that cause that are shown.
 - A diagnosis counts everyone who is on stage at a crowded moment, but only names the blamed.
@@ -29,4 +31,5 @@ SPEC.md is a brief, so these were decided without the owner. The first five affe
 - `--hire` can't exceed the number of characters.
 - The number of hires that's advised is the smallest `--hire` that gets a plan with the same `--effort`.
 - A larger `--effort` searches afresh, so a casting that isn't known to be the most even may come out slightly less even.
+- The search may give up, with exit code 4. It can happen at six actors, if nearly every change needs the dresser. If some thirty actors need the dresser at once, a larger `--effort` may never settle it, and each unit of effort takes about 60 MB more memory.
 - The same file and options always give the same output.
