@@ -87,6 +87,23 @@ fn has_willing_actors(play: Play, casting: [ActorId]) -> Bool {
   casting.size == play.characters.size
 }
 
+// Returns how much has to be left of a gap. No casting can widen a character's own return, so
+// that's only owed what it could have at best.
+pub fn owed(play: Play, from: AppearanceId, to: AppearanceId) -> Seconds {
+  claim result == rules.owed(play, from, to)
+
+  before = play.appearances[from]
+  after = play.appearances[to]
+  if before.character != after.character { return play.margin }
+
+  var best = after.entrance.at - before.exit.at - play.walks[before.exit.side][after.entrance.side]
+  if before.costume != after.costume {
+    best -= play.costumes[before.costume].helped.off + play.costumes[after.costume].helped.on
+  }
+
+  best.clamp(0, play.margin)
+}
+
 fn manages_alone(play: Play, from: AppearanceId, to: AppearanceId) -> Bool {
   claim result == rules.fits_alone(play, from, to)
 
@@ -97,7 +114,7 @@ fn manages_alone(play: Play, from: AppearanceId, to: AppearanceId) -> Bool {
     needed += play.costumes[before.costume].alone.off + play.costumes[after.costume].alone.on
   }
 
-  needed <= after.entrance.at - before.exit.at
+  needed + owed(play, from, to) <= after.entrance.at - before.exit.at
 }
 
 fn manages_with_help(play: Play, call: Call) -> Bool {
@@ -111,7 +128,8 @@ fn manages_with_help(play: Play, call: Call) -> Bool {
   needed = play.costumes[before.costume].helped.off + play.costumes[after.costume].helped.on
   call.end - call.start == needed
     and call.start - before.exit.at >= play.walks[before.exit.side][call.side]
-    and after.entrance.at - call.end >= play.walks[call.side][after.entrance.side]
+    and after.entrance.at - call.end - play.walks[call.side][after.entrance.side]
+      >= owed(play, call.from, call.to)
 }
 
 fn has_time_for_gaps(play: Play, casting: [ActorId], calls: [Call]) -> Bool {

@@ -92,3 +92,56 @@ test "a call that isn't needed still has to fit its gap" {
   wrong = each(Call { ..call, end: 79 }, Call { ..call, from: 2 }, Call { ..call, to: 2 })
   expect not passes(guard_then_queen("5:00 left"), [0, 0], [wrong])
 }
+
+test "a gap has the margin left after the change and the walk, to the second" {
+  margin = each(19, 20, 21)
+  expect passes(Play { ..guard_then_queen("2:50 right"), margin }, [0, 0], []) == (margin <= 20)
+}
+
+test "a wait for the dresser can't use up the margin, even if the actor could manage alone" {
+  play = Play { ..guard_then_queen("5:00 right"), margin: 20 }
+  start = each(230, 231)
+  call = Call { from: 0, to: 1, side: 0, start, end: start + 20 }
+  expect passes(play, [0, 0], [call]) == (start == 230)
+}
+
+test "two characters who share a costume and a side are owed the margin, but one alone isn't" {
+  second = each("Guard", "Thief")
+  written = samples.on_stage("""
+    character Guard: coat
+    character Thief: coat
+    actor Anke: anyone
+    scene One
+      Guard: 0:00 left to 1:00 left
+      {second}: 1:19 left to 2:00 left
+      Thief: 5:00 left to 6:00 left
+    """)
+  expect passes(Play { ..written, margin: 19 }, [0, 0], [])
+  expect passes(Play { ..written, margin: 20 }, [0, 0], []) == (second == "Guard")
+}
+
+fn guard_returns(entrance: Str, margin: Seconds) -> Play {
+  written = samples.on_stage("""
+    character Guard: coat
+    actor Anke: anyone
+    scene One
+      Guard: 0:00 left to 1:00 left
+      Guard: {entrance} to 9:00 left, in gown
+    """)
+  Play { ..written, margin }
+}
+
+test "an own return is owed what it would have with the dresser to itself, up to the margin" {
+  at_once = Call { from: 0, to: 1, side: 0, start: 60, end: 80 }
+  delayed = Call { ..at_once, start: 61, end: 81 }
+  margin = each(44, 45, 46, 600)
+  play = guard_returns("2:05 left", margin)
+  expect passes(play, [0], [at_once]) and not passes(play, [0], [])
+  expect passes(play, [0], [delayed]) == (margin == 44)
+}
+
+test "an own return is never owed less than nothing" {
+  call = Call { from: 0, to: 1, side: 0, start: 60, end: 80 }
+  expect passes(guard_returns("1:20 left", 30), [0], [call])
+  expect not passes(guard_returns("1:19 left", 30), [0], [call])
+}

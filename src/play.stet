@@ -61,6 +61,7 @@ pub data Play {
   actors: List<Actor>,
   scenes: List<Text>,
   appearances: List<Appearance>,
+  margin: Seconds = 0,  // The company wants this much to spare in every gap.
 }
   where walks.size == sides.size,
     every i in 1..appearances.size { appearances[i - 1].entrance.at <= appearances[i].entrance.at },

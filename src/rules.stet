@@ -30,7 +30,26 @@ pub spec fn overlap(first: Appearance, second: Appearance) -> Bool {
   first.entrance.at < second.exit.at and second.entrance.at < first.exit.at
 }
 
-// There's time to change without help, and to walk.
+// What has to be left of a gap. That's the margin, but a character's own return is owed no more
+// than it would have with the dresser to itself, and no less than nothing.
+pub spec fn owed(play: Play, from: Int, to: Int) -> Int {
+  before = play.appearances.get(from) else return play.margin
+  after = play.appearances.get(to) else return play.margin
+  change = if before.costume == after.costume {
+    0
+  } else {
+    play.costumes[before.costume].helped.off + play.costumes[after.costume].helped.on
+  }
+
+  ready = before.exit.at + change + play.walks[before.exit.side][after.entrance.side]
+  if before.character != after.character or ready + play.margin <= after.entrance.at {
+    return play.margin
+  }
+
+  if ready <= after.entrance.at { after.entrance.at - ready } else { 0 }
+}
+
+// There's time to change without help, and to walk, with what's owed left over.
 pub spec fn fits_alone(play: Play, from: Int, to: Int) -> Bool {
   before = play.appearances.get(from) else return false
   after = play.appearances.get(to) else return false
@@ -40,11 +59,12 @@ pub spec fn fits_alone(play: Play, from: Int, to: Int) -> Bool {
     play.costumes[before.costume].alone.off + play.costumes[after.costume].alone.on
   }
 
-  before.exit.at + change + play.walks[before.exit.side][after.entrance.side] <= after.entrance.at
+  ready = before.exit.at + change + play.walks[before.exit.side][after.entrance.side]
+  ready + owed(play, from, to) <= after.entrance.at
 }
 
 // There's a change to help with, and time to get to the dresser, to make it, and to get to the
-// entrance.
+// entrance, with what's owed left over.
 pub spec fn fits_with_help(play: Play, call: Call) -> Bool {
   before = play.appearances.get(call.from) else return false
   after = play.appearances.get(call.to) else return false
@@ -53,7 +73,8 @@ pub spec fn fits_with_help(play: Play, call: Call) -> Bool {
     and (call.side == before.exit.side or call.side == after.entrance.side)
     and before.exit.at + play.walks[before.exit.side][call.side] <= call.start
     and call.start + change == call.end
-    and call.end + play.walks[call.side][after.entrance.side] <= after.entrance.at
+    and call.end + play.walks[call.side][after.entrance.side] + owed(play, call.from, call.to)
+      <= after.entrance.at
 }
 
 pub spec fn has_time(play: Play, calls: [Call], from: Int, to: Int) -> Bool {
@@ -62,7 +83,7 @@ pub spec fn has_time(play: Play, calls: [Call], from: Int, to: Int) -> Bool {
   }
 }
 
-// Every gap covers the costume change and the backstage walk.
+// Every gap covers the costume change and the backstage walk, and has what it's owed.
 pub spec fn covers_every_gap(play: Play, casting: [ActorId], calls: [Call]) -> Bool {
   every to in 0..play.appearances.size {
     every from in 0..to {
