@@ -87,7 +87,7 @@ fn offers(play: Play, obstacle: [AppearanceId]) -> Text {
   lines
 }
 
-// Lists the doublings that an actor couldn't manage alone, with what each would take.
+// Lists the doublings that can't have what they're owed alone, with what each would take.
 fn quick_changes(play: Play, obstacle: [AppearanceId]) -> Text {
   var rows: List<List<Text>> = [["Change and walk", "At", "Gap", "Alone", "With dresser"]]
   for i, from in obstacle {
@@ -96,17 +96,16 @@ fn quick_changes(play: Play, obstacle: [AppearanceId]) -> Text {
       if gap.length() < 0 or gap.need() == :nobody { continue }
 
       names = [from, to].map(id => play.characters[play.appearances[id].character])
-      helped = gap.walk + gap.change_helped
       rows.push([
         names.join(" to "),
         show(gap.exit.at),
         show(gap.length()),
         show(gap.walk + gap.change_alone),
-        show(helped),
+        show(gap.walk + gap.change_helped),
         if gap.need() == :dresser {
           "needs the dresser"
         } else {
-          "{show(helped - gap.length())} short"
+          "{show(gap.owed - gap.spare_helped())} short"
         },
       ])
     }

@@ -118,11 +118,13 @@ fn expected_changes(play: Play, blamed: [Appearance]) -> List<Text> {
         helped += play.costumes[before.costume].helped.off + play.costumes[after.costume].helped.on
       }
 
-      if alone <= time { continue }
+      owed = model.owed(play, before, after)
+      if alone + owed <= time { continue }
+      short = helped + owed - time
       lines.push(
         "{play.characters[before.character]} to {play.characters[after.character]} "
           + "{show(before.exit.at)} {show(time)} {show(alone)} {show(helped)} "
-          + if helped <= time { "needs the dresser" } else { "{show(helped - time)} short" }
+          + if short <= 0 { "needs the dresser" } else { "{show(short)} short" }
       )
     }
   }

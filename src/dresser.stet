@@ -64,7 +64,7 @@ spec fn are_apart(groups: [List<Gap>], lull: Int) -> Bool {
   }
 }
 
-fn latest_start(gap: Gap) -> Int { gap.entrance.at - gap.change_helped }
+fn latest_start(gap: Gap) -> Int { gap.due() - gap.change_helped }
 
 // Returns when the dresser can be at a side, after making these calls.
 fn arrival(walks: Walks, calls: [Call], side: SideId) -> Int {
@@ -89,7 +89,7 @@ fn Round.finish(edit self, edit effort: Effort) -> Bool {
   most_urgent = waiting.first() else return true
   for index in waiting {
     gap = @gaps[index]
-    deadline = if index == most_urgent { gap.entrance.at } else { latest_start(@gaps[most_urgent]) }
+    deadline = if index == most_urgent { gap.due() } else { latest_start(@gaps[most_urgent]) }
     if gap.exit.at > deadline { continue }
     for side in gap.sides() {
       call = gap.earliest_call(side, arrival(@walks, @calls, side)) else continue
@@ -126,7 +126,7 @@ const comfortable_seconds = 60
 // `gaps` has to include the gap of each call.
 pub fn add_spare_help(walks: Walks, gaps: [Gap], edit calls: List<Call>) {
   gap_before = Map.of(gaps, gap => (gap.to, gap))
-  quick = gaps.filter(gap => 0 <= gap.spare_alone() < comfortable_seconds)
+  quick = gaps.filter(gap => gap.owed <= gap.spare_alone() < comfortable_seconds)
   for gap in quick.sorted_by(gap => gap.spare_alone()) {
     squeeze_in(walks, gap_before, gap, edit calls)
   }
@@ -145,7 +145,7 @@ fn squeeze_in(walks: Walks, gap_before: Map<AppearanceId, Gap>, gap: Gap, edit c
 }
 
 // Returns `first` and then the `others`, which are put off as far as it takes. Returns none if one
-// that's put off would no longer be comfortable.
+// that's put off would no longer be comfortable, or have what it's owed.
 fn lead_with(
   walks: Walks,
   gap_before: Map<AppearanceId, Gap>,

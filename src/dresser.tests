@@ -144,6 +144,30 @@ test "on three sides, a round is found exactly when there is one, and works to t
   expect 600 < found < 2400  // Both answers have to be common for this test to mean much.
 }
 
+test "a round that leaves each gap what it's owed is found exactly when there is one" {
+  var found = 0
+  for seed in 0..3000 {
+    var rng = random.new(seed), effort = Effort(1_000_000)
+    walks = model.random_walks(edit rng)
+    bare = random_gaps(walks, rng.below(12), edit rng)
+
+    // Each entrance is later by just what its gap is owed, so the dresser's job is the same.
+    gaps = bare.map(gap => {
+      owed = rng.below(30)
+      Gap { ..gap, owed, entrance: Cue { ..gap.entrance, at: gap.entrance.at + owed } }
+    })
+
+    round = schedule(walks, gaps, edit effort)
+    expect (round is not none) == some_order_works(walks, bare, none)
+    if round is some(calls) {
+      expect calls.size == gaps.size and is_round(walks, bare, calls)
+      found += 1
+    }
+  }
+
+  expect 600 < found < 2400
+}
+
 fn with_spare_help(gaps: [Gap], take calls: List<Call>) -> Text {
   add_spare_help(crossing, gaps, edit calls)
   brief(calls)
@@ -159,6 +183,18 @@ test "spare help never delays a tight call, or makes an actor later than they'd 
   gaps = [change(1, (0, 0), (100, 0)), change(9, (19, 0), (70, 0))]
   expect with_spare_help(gaps, [needed]) == "#9 side 0 at 19, #1 side 0 at 39"
   expect with_spare_help(gaps, [Call { ..needed, end: 40 }]) == "#9 side 0 at 19"
+}
+
+test "a call is only put off if it keeps what it's owed, though that's over a minute" {
+  owed = each(70, 71)
+  needed = Call { from: 9, to: 9, side: 0, start: 0, end: 20 }
+  gaps = [change(1, (0, 0), (60, 0)), Gap { ..change(9, (0, 0), (110, 0)), owed }]
+  expect with_spare_help(gaps, [needed])
+    == if owed == 70 {
+      "#1 side 0 at 0, #9 side 0 at 20"
+    } else {
+      "#9 side 0 at 0, #1 side 0 at 20"
+    }
 }
 
 // Makes a busy few minutes. A few changes need the dresser, and the rest leave up to 1:10 to spare.

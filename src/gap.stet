@@ -12,6 +12,7 @@ pub data Gap {
   walk: Seconds,
   change_alone: Size,
   change_helped: Size,
+  owed: Seconds = 0,  // This much has to be left to spare.
 }
 
 pub type Need = nobody | dresser | more_time
@@ -39,6 +40,7 @@ pub fn Gap.between(play: Play, from: AppearanceId, to: AppearanceId) -> Gap {
     walk: play.walks[before.exit.side][after.entrance.side],
     change_alone: if stays_dressed { 0 } else { worn.alone.off + next.alone.on },
     change_helped: if stays_dressed { 0 } else { worn.helped.off + next.helped.on },
+    owed: plan.owed(play, from, to),
   }
 }
 
@@ -57,10 +59,16 @@ pub fn Gap.length(self) -> Int { @entrance.at - @exit.at }
 
 pub fn Gap.spare_alone(self) -> Int { @length() - @walk - @change_alone }
 
+// This is with a dresser who has nobody else to help.
+pub fn Gap.spare_helped(self) -> Int { @length() - @walk - @change_helped }
+
 pub fn Gap.need(self) -> Need {
-  if @spare_alone() >= 0 { return :nobody }
-  if @length() >= @walk + @change_helped { :dresser } else { :more_time }
+  if @spare_alone() >= @owed { return :nobody }
+  if @spare_helped() >= @owed { :dresser } else { :more_time }
 }
+
+// Returns when the actor has to be waiting at the entrance.
+pub fn Gap.due(self) -> Int { @entrance.at - @owed }
 
 // A change at the exit's side leaves the walk still to do.
 fn Gap.walk_after(self, side: SideId) -> Seconds {
@@ -75,10 +83,10 @@ pub fn Gap.sides(self) -> List<SideId> {
 }
 
 // Returns the earliest change with a dresser who reaches that side at `arrival`, or none if the
-// actor would then miss the entrance.
+// actor would then have less than they're owed.
 pub fn Gap.earliest_call(self, side: SideId, arrival: Int) -> Call? {
   start = max(arrival, @exit.at + @walk - @walk_after(side))
   end = start + @change_helped
-  if end + @walk_after(side) > @entrance.at { return none }
+  if end + @walk_after(side) > @due() { return none }
   Call { from: @from, to: @to, side, start, end }
 }

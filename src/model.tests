@@ -76,12 +76,25 @@ fn choosy_play(seed: Int) -> Play {
   Play { ..script, actors }
 }
 
-pub type Company = small | choosy
+// Makes a play of either kind, whose company wants a few seconds to spare.
+fn cautious_play(seed: Int) -> Play {
+  var rng = random.new(seed)
+  play = if rng.chance(0.7) {
+    small_play(rng.below(1 << 32))
+  } else {
+    choosy_play(rng.below(1 << 32))
+  }
+
+  Play { ..play, margin: if rng.chance(0.8) { rng.between(1, 6) } else { rng.between(7, 30) } }
+}
+
+pub type Company = small | choosy | cautious
 
 pub fn Company.play(self, seed: Int) -> Play {
   match self {
     :small => small_play(seed)
     :choosy => choosy_play(seed)
+    :cautious => cautious_play(seed)
   }
 }
 
@@ -181,13 +194,28 @@ pub fn works_where(play: Play, casting: [Size], counts: fn(Appearance) -> Bool) 
   dresser_manages(play, too_quick, none)
 }
 
-fn manages_alone(play: Play, before: Appearance, after: Appearance) -> Bool {
+// Returns what's left of a gap after the walk and the change, if there's no waiting.
+pub fn spare(play: Play, before: Appearance, after: Appearance, is_helped: Bool) -> Int {
   var ready: Int = before.exit.at + play.walks[before.exit.side][after.entrance.side]
   if before.costume != after.costume {
-    ready += play.costumes[before.costume].alone.off + play.costumes[after.costume].alone.on
+    (worn, next) = (play.costumes[before.costume], play.costumes[after.costume])
+    ready += if is_helped {
+      worn.helped.off + next.helped.on
+    } else {
+      worn.alone.off + next.alone.on
+    }
   }
 
-  ready <= after.entrance.at
+  after.entrance.at - ready
+}
+
+pub fn owed(play: Play, before: Appearance, after: Appearance) -> Int {
+  if before.character != after.character { return play.margin }
+  max(0, min(play.margin, spare(play, before, after, true)))
+}
+
+fn manages_alone(play: Play, before: Appearance, after: Appearance) -> Bool {
+  spare(play, before, after, false) >= owed(play, before, after)
 }
 
 fn is_possible(play: Play, before: Appearance, after: Appearance) -> Bool {
@@ -203,7 +231,8 @@ fn dresser_manages(play: Play, changes: [(Appearance, Appearance)], free: Cue?) 
       }
 
       time += play.costumes[before.costume].helped.off + play.costumes[after.costume].helped.on
-      if time + play.walks[side][after.entrance.side] > after.entrance.at { continue }
+      left = after.entrance.at - time - play.walks[side][after.entrance.side]
+      if left < owed(play, before, after) { continue }
 
       rest = changes[..index] + changes[index + 1..]
       if dresser_manages(play, rest, Cue { at: time, side }) { return true }

@@ -40,6 +40,7 @@ type Parser {
   usual_costumes: List<CostumeId> = [],  // There's one for each character.
   actors: List<Actor> = [],
   appearances: List<Appearance> = [],
+  margin: Seconds? = none,
 }
 
 pub fn parse(text: Str) -> Play {
@@ -74,12 +75,14 @@ fn Parser.read_line(edit self, line: Str) {
   match keyword {
     "sides" => for name in rest.split(',') { @read_side(name) }
     "walk" => @read_walk(rest)
+    "margin" => @read_margin(rest)
     "costume" => @read_costume(rest)
     "character" => @read_character(rest)
     "actor" => @read_actor(rest)
     "scene" => @scenes.declare(rest)
     else => fail Invalid {
-      message: "expected sides, walk, costume, character, actor, scene or an indented appearance",
+      message: "expected sides, walk, margin, costume, character, actor, scene "
+        + "or an indented appearance",
     }
   }
 }
@@ -106,6 +109,11 @@ fn Parser.read_walk(edit self, text: Str) {
   seconds = read_time(time.trim())
   @walks[(from, to)] = seconds
   @walks[(to, from)] = seconds
+}
+
+fn Parser.read_margin(edit self, text: Str) {
+  if @margin is not none { fail Invalid { message: "the margin is given twice" } }
+  @margin = read_time(text.trim()) catch e { fail Invalid { message: "the margin {e.message}" } }
 }
 
 const costume_example = "costume uniform: on 1:00 off 0:30, with dresser on 0:20 off 0:10"
@@ -250,5 +258,6 @@ fn Parser.finish(self) -> Play {
     actors: @actors,
     scenes: @scenes.spellings,
     appearances: @appearances.sorted_by(appearance => appearance.entrance.at),
+    margin: @margin else 0,
   }
 }

@@ -73,6 +73,7 @@ fn file_for(play: Play) -> Text {
     }
   }
 
+  if play.margin > 0 { text += "margin {show(play.margin)}\n" }
   for costume in play.costumes {
     text += "costume {costume.name}: on {show(costume.alone.on)} off {show(costume.alone.off)}, "
       + "with dresser on {show(costume.helped.on)} off {show(costume.helped.off)}\n"
@@ -146,6 +147,29 @@ test "a wrong declaration is refused with its line" {
   expect_refusal("scene", "this scene needs a name")
 }
 
+test "the margin may be given anywhere, even in the middle of a scene" {
+  lines = sample.lines().map(line => "{line}")
+  at = each(0..=lines.size)
+  text = (lines[..at] + ["margin  1:02:03  # for the zips"] + lines[at..]).join("\n")
+  expect parse(text) == Play { ..parse(sample), margin: 3723 }
+}
+
+test "a second margin is refused, even if it's the same" {
+  line = each("margin 0:00", "margin 0:20")
+  expect parse("{sample}\n{line}\n{line}") fails Mistake {
+    line: 15,
+    message: "the margin is given twice",
+  }
+}
+
+test "a margin that isn't a time is refused by name" {
+  value = each("", "20", "most", "-0:20", "0:20 0:30", "1000:00:00")
+  expect_refusal(
+    "margin {value}",
+    "the margin \"{value}\" isn't a time from 0:00 to 999:59:59, such as 4:05",
+  )
+}
+
 test "a character can't be taken for the word anyone, in any case" {
   expect_refusal(
     "character {each("anyone", "Anyone", "ANYONE but Guard")}: uniform",
@@ -160,7 +184,7 @@ test "a wrong appearance is refused with its line" {
   expect_refusal("  Guard: 5:00 to 6:00", "expected something like: Guard: 1:00 left to 4:30 right")
   expect_refusal(
     "Guard: 5:00 left to 6:00 left",
-    "expected sides, walk, costume, character, actor, scene or an indented appearance",
+    "expected sides, walk, margin, costume, character, actor, scene or an indented appearance",
   )
   expect parse("  Guard: 5:00 left to 6:00 left") fails Mistake { line: 1, .. }
 }

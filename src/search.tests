@@ -29,7 +29,7 @@ test "a casting is found exactly when trying them all finds one" {
 test "a search that's cut short gives no answer, and never a wrong one" {
   company = each(Company.all)
   var cut_short = 0
-  for seed in 0..300 {
+  for seed in 0..400 {
     play = company.play(seed)
     puzzle = Puzzle.whole(play, Timing(play))
     truth: Answer = if model.can_be_cast(play) { :possible } else { :impossible }

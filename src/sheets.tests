@@ -26,6 +26,7 @@ fn walk(play: Play, from: Str, to: Str) -> Int {
 }
 
 fn change_time(play: Play, worn: Str, next: Str, is_helped: Bool) -> Int {
+  if worn == next { return 0 }
   off = play.costumes.first_where(costume => costume.name == worn) else panic("a costume")
   on = play.costumes.first_where(costume => costume.name == next) else panic("a costume")
   if is_helped { off.helped.off + on.helped.on } else { off.alone.off + on.alone.on }
@@ -33,8 +34,8 @@ fn change_time(play: Play, worn: Str, next: Str, is_helped: Bool) -> Int {
 
 // Takes each step of a gap in turn, and notes any meeting with the dresser.
 fn follow_gap(play: Play, lines: [Str], actor: Str, edit meetings: List<Text>) {
-  [_, _, exit, exit_side, _, worn, _] = cells(lines[0]) else panic("an appearance")
-  [entrance, entrance_side, _, _, _, next, _] = cells(lines[2]) else panic("an appearance")
+  [_, _, exit, exit_side, role, worn, _] = cells(lines[0]) else panic("an appearance")
+  [entrance, entrance_side, _, _, next_role, next, _] = cells(lines[2]) else panic("an appearance")
   var now = seconds(exit), side = exit_side, costume = worn, meeting: Text? = none
   for step in lines[1].trim().trim_prefix(">").split(',') {
     match step.words().list() {
@@ -58,6 +59,11 @@ fn follow_gap(play: Play, lines: [Str], actor: Str, edit meetings: List<Text>) {
         late = seconds(exit) + needs - seconds(entrance)
         alone = if late > 0 { "{show(late)} late" } else { "{show(-late)} to spare" }
         if meeting is some(call) { meetings.push("{call} {spare} {alone}") }
+        if seconds(spare) < play.margin {
+          least = walk(play, exit_side, entrance_side) + change_time(play, worn, next, true)
+          expect role == next_role and seconds(exit) + least + seconds(spare) == seconds(entrance)
+        }
+
         now += seconds(spare)
       }
       else => panic("a step")
