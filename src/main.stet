@@ -4,6 +4,7 @@
 import cli
 import io
 import system
+import ./clock { Seconds }
 import ./diagnosis
 import ./hiring
 import ./parser
@@ -15,14 +16,31 @@ const steps_per_effort = 2_000_000_000
 
 type EffortLevel = Int where 1 <= it <= 1_000_000
 
+type MarginOption = exactly(Seconds)
+
+MarginOption is Shown {
+  fn text(self) -> Text {
+    match self {
+      :exactly(seconds) => clock.show(seconds)
+    }
+  }
+}
+
+MarginOption is FromText {
+  misfit = "must be a time from 0:00 to 999:59:59, such as 0:20"
+
+  fn read(text: Str) -> MarginOption? { :exactly(try clock.parse(text)) }
+}
+
 // Shares a play's roles among a few actors, allowing for costume changes and backstage walks.
 data Options {
   play: cli.FileOrDash,     // the play file, or - for standard input
   hire: u16 = 0,            // add N actors who will play anyone
   effort: EffortLevel = 1,  // search N times as long before settling or giving up
+  margin: MarginOption?,    // leave this much to spare in every gap, whatever the play says
 }
 
-Options is cli.Cli { play as "PLAY" }
+Options is cli.Cli { play as "PLAY", margin as "--margin TIME" }
 
 table Exit    | code: u8 {
   cast        | 0
@@ -52,7 +70,8 @@ fn run(options: Options) -> Exit uses files.read, Stdin, Stdout {
     fail bad_input("--hire asks for more actors than the play has characters")
   }
 
-  play = hiring.with_hires(written, options.hire)
+  var play = hiring.with_hires(written, options.hire)
+  if options.margin is some(:exactly(seconds)) { play.margin = seconds }
   verdict = planner.decide(play, options.effort * steps_per_effort) catch _ {
     fail Failure {
       exit: :undecided,

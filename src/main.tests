@@ -215,3 +215,127 @@ test "roles that wait on the same few actors are named together" with scenarios 
     expect ran.stdout.contains("Only Anke will play Guard and Thief.")
   })
 }
+
+// The rest of this file is about the margin. These plays have the stage and wardrobe of gate.play.
+fn run_at_gate(lines: Str, options: Str = "") -> CommandResult {
+  stage = gate.utf8_lossy().cut_text("character Guard").0
+  run_command("{options} -", input: "{stage}{lines}")
+}
+
+fn printed(exit_code: u8, lines: Str) -> CommandResult {
+  CommandResult { exit_code, stdout: "{lines}\n" }
+}
+
+const court = """
+  character Guard: coat
+  character Thief: coat
+  character Judge: coat
+  actor Anke: Guard, Judge
+  actor Bo: Thief, Judge
+  scene The gate
+    Thief: 0:00 right to 4:00 right
+    Guard: 2:00 left to 4:50 left
+  scene The court
+    Judge: 5:00 left to 7:00 left
+  """
+
+test "a margin costs a casting that's more even, whether the file or the option asks"
+    with scenarios {
+  with_tool(() => {
+    expected = printed(0, """
+      == The cast ==
+      Actor  On stage  Roles
+      Anke       2:50  Guard
+      Bo         6:00  Thief, Judge
+
+      No casting that works shares the stage time more evenly.
+
+      == The margin ==
+      The margin is 0:20.
+
+      == Anke ==
+      Enter  From  Exit  To    As     In    Scene
+       2:00  left  4:50  left  Guard  coat  The gate
+
+      == Bo ==
+      Enter  From   Exit  To     As     In    Scene
+       0:00  right  4:00  right  Thief  coat  The gate
+               > walk to left (0:30), 0:30 to spare
+       5:00  left   7:00  left   Judge  coat  The court
+
+      == The dresser ==
+      Nobody needs help tonight.
+      """)
+    expect run_at_gate("margin 0:20\n{court}") == expected
+    expect run_at_gate(court, "--margin 0:20") == expected
+    expect run_at_gate("margin 9:00\n{court}", "--margin 0:20") == expected
+  })
+}
+
+test "a margin of 0:00 is the same as none, and replaces the file's" with scenarios {
+  with_tool(() => {
+    expected = printed(0, """
+      == The cast ==
+      Actor  On stage  Roles
+      Anke       4:50  Guard, Judge
+      Bo         4:00  Thief
+
+      No casting that works shares the stage time more evenly.
+
+      == Anke ==
+      Enter  From  Exit  To    As     In    Scene
+       2:00  left  4:50  left  Guard  coat  The gate
+               > 0:10 to spare
+       5:00  left  7:00  left  Judge  coat  The court
+
+      == Bo ==
+      Enter  From   Exit  To     As     In    Scene
+       0:00  right  4:00  right  Thief  coat  The gate
+
+      == The dresser ==
+      Nobody needs help tonight.
+      """)
+    expect run_at_gate("margin 0:20\n{court}", "--margin 0:00") == expected
+    expect run_at_gate("margin 0:00\n{court}") == expected
+    expect run_at_gate(court) == expected
+  })
+}
+
+test "a second margin line or a bad value ends with 2, and names the margin" with scenarios {
+  value = each("20", "0:60", "-0:20", "1000:00:00", "least")
+  with_tool(() => {
+    expect run_at_gate("margin 0:20\n{court}\nmargin 0:30", "--margin 0:10")
+      == refusal("line 18: the margin is given twice")
+    ran = run_at_gate(court, "--margin {value}")
+    expect ran.exit_code == 2 and ran.stdout == "" and ran.stderr.contains("--margin")
+  })
+}
+
+test "own returns that enter together are listed as the play has them" with scenarios {
+  with_tool(() => {
+    ran = run_at_gate("""
+      margin 0:20
+      character Guard: coat
+      character Thief: coat
+      character Cook: coat
+      actor Anke: Guard
+      actor Bo: Thief
+      actor Cem: Cook
+      scene One
+        Guard: 0:00 left to 1:00 left
+        Thief: 0:00 left to 1:10 left
+        Cook: 0:00 left to 0:50 left
+        Thief: 1:40 right to 2:00 right
+        Guard: 1:40 right to 2:00 right
+        Cook: 1:40 right to 2:00 right
+      """)
+    expect ran.stdout.contains("""
+      The script leaves less for these:
+      Exit  Enter  As     To spare
+      1:10   1:40  Thief      0:00
+      1:00   1:40  Guard      0:10
+
+      == Anke ==
+      """)
+  })
+}

@@ -8,6 +8,7 @@ import ./play { ActorId, AppearanceId, Play }
 
 pub fn write(plan: Plan, is_most_even: Bool) -> Text {
   var sheets: List<Text> = [cast_list(plan), evenness(is_most_even)]
+  if plan.play.margin > 0 { sheets.push(margin_sheet(plan)) }
   for actor in 0..plan.play.actors.size { sheets.push(evening(plan, actor)) }
   sheets.push(dressers_evening(plan))
   sheets.join("\n")
@@ -33,6 +34,29 @@ fn cast_list(plan: Plan) -> Text {
   }
 
   "== The cast ==\n{unicode.format_table(rows, [:left, :right])}"
+}
+
+fn margin_sheet(plan: Plan) -> Text {
+  "== The margin ==\nThe margin is {show(plan.play.margin)}.\n{tight_returns(plan)}"
+}
+
+// Lists the own returns that have less than the margin, if they have a change or a walk.
+fn tight_returns(plan: Plan) -> Text {
+  play = plan.play
+  var rows: List<List<Text>> = [["Exit", "Enter", "As", "To spare"]]
+  for each in gap.of_casting(play, plan.casting) {
+    before = play.appearances[each.from]
+    after = play.appearances[each.to]
+    is_idle = before.costume == after.costume and each.exit.side == each.entrance.side
+    if each.owed == play.margin or is_idle { continue }
+
+    // Such a gap is owed all that it could have, so that's just what it has.
+    name = play.characters[after.character]
+    rows.push([show(each.exit.at), show(each.entrance.at), name, show(each.owed)])
+  }
+
+  if rows.size == 1 { return "" }
+  "The script leaves less for these:\n{unicode.format_table(rows, [:right, :right, :left, :right])}"
 }
 
 pub fn appearance_table(play: Play, ids: [AppearanceId]) -> Text {

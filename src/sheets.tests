@@ -73,7 +73,38 @@ fn follow_gap(play: Play, lines: [Str], actor: Str, edit meetings: List<Text>) {
   expect now == seconds(entrance) and side == entrance_side and costume == next
 }
 
+// Works out the margin's section from the actors' own sheets.
+fn check_margin(play: Play, printed: Str) {
+  if play.margin == 0 {
+    expect not printed.contains("margin")
+    return
+  }
+
+  var tight = List<Text>()
+  for appearance in play.appearances {
+    (name, entrance) = (play.characters[appearance.character], show(appearance.entrance.at))
+    for actor in play.actors {
+      lines = sheet(printed, actor.name)
+      for at in 2..lines.size by 2 {
+        (before, after) = (cells(lines[at - 2]), cells(lines[at]))
+        steps = lines[at - 1].words().list()
+        spare = steps[steps.size - 3]
+        is_busy = steps.has("change") or steps.has("walk")
+        if after[0] == entrance and after[4] == name and is_busy and seconds(spare) < play.margin {
+          tight.push("{before[2]} {entrance} {name} {spare}")
+        }
+      }
+    }
+  }
+
+  expect printed.contains("\n\n== The margin ==\nThe margin is {show(play.margin)}.\n")
+  heading: List<Text> = ["The script leaves less for these:", "Exit Enter As To spare"]
+  expect sheet(printed, "The margin").map(line => cells(line).join(" "))
+    == if tight.is_empty() { tight } else { heading + tight }
+}
+
 fn rehearse(play: Play, printed: Str) {
+  check_margin(play, printed)
   var played = List<Text>(), meetings = List<Text>(), owners = Map<Text, Text>()
   var cast = List<Text>()
   for actor in play.actors {
@@ -131,6 +162,12 @@ const ringbahn: [u8] = embed "../examples/ringbahn.play"
 test "so can the sheets for thirty-one characters and six actors" {
   play = parser.parse(ringbahn.utf8_lossy())
   expect play.characters.size == 31 and play.actors.size == 6
+  :cast(plan, is_most_even) = planner.decide(play, 10_000_000) else panic("it can be cast")
+  rehearse(play, write(plan, is_most_even))
+}
+
+test "so can they with a margin" {
+  play = Play { ..parser.parse(ringbahn.utf8_lossy()), margin: 45 }
   :cast(plan, is_most_even) = planner.decide(play, 10_000_000) else panic("it can be cast")
   rehearse(play, write(plan, is_most_even))
 }
