@@ -3,16 +3,29 @@ import unicode
 import ./clock { show }
 import ./gap { Gap }
 import ./hiring { Remedy }
+import ./margins { Widest }
 import ./obstacles { Obstacle }
 import ./play { AppearanceId, Play }
 import ./sheets
 
 // `hired` is how many of the play's actors came from --hire.
-pub fn write(play: Play, obstacles: [Obstacle], remedy: Remedy, hired: Size) -> Text {
+pub fn write(
+  play: Play,
+  obstacles: [Obstacle],
+  remedy: Remedy,
+  narrower: Widest?,
+  hired: Size,
+) -> Text {
   company = play.actors.size.with_noun("actor", "actors")
-  var report = "The play can't be cast with {company}. These scenes are why.\n"
+  margin = if play.margin > 0 { " and a margin of {show(play.margin)}" } else { "" }
+  var report = "The play can't be cast with {company}{margin}. These scenes are why.\n"
   for obstacle in obstacles { report += "\n{explain(play, obstacle)}" }
-  "{report}\n{advice(remedy, hired)}\n"
+  report += "\n{advice(remedy, hired)}\n"
+  if narrower is some(widest) {
+    report += "Or run with --margin {sheets.widest_margin(widest)}\n"
+  }
+
+  report
 }
 
 fn advice(remedy: Remedy, hired: Size) -> Text {

@@ -6,13 +6,14 @@ import ./samples
 import ./timing { Timing }
 
 // Returns the last paragraph of a diagnosis, for a company that has already hired three.
-fn advice_for(remedy: Remedy) -> Text {
+fn advice_for(remedy: Remedy, narrower: Widest? = none) -> Text {
   play = samples.on_stage("""
     character Guard: coat
     scene One
       Guard: 0:00 left to 1:00 left
     """)
-  paragraphs = write(play, [[0]], remedy, 3).split_text("\n\n").map(paragraph => "{paragraph}")
+  paragraphs =
+    write(play, [[0]], remedy, narrower, 3).split_text("\n\n").map(paragraph => "{paragraph}")
   paragraphs[paragraphs.size - 1]
 }
 
@@ -26,6 +27,14 @@ test "the advice is no surer than the search was" {
   expect advice_for(:restage)
     == "No number of actors would help, since these are characters' own changes and walks.\n"
       + "Give them more time or quicker costumes, and run again to check the rest of the play.\n"
+}
+
+test "a narrower margin comes last, and is no surer than the search was" {
+  remedy = each(Remedy.hire(2), :hire_at_most(2), :restage, :unknown)
+  expect advice_for(remedy, Widest { margin: 0, is_certain: true })
+    == advice_for(remedy) + "Or run with --margin 0:00, the widest that works.\n"
+  expect advice_for(remedy, Widest { margin: 5, is_certain: false })
+    == advice_for(remedy) + "Or run with --margin 0:05. A larger --effort might widen it.\n"
 }
 
 // The rest of this file works out each line of a diagnosis afresh, from the play alone.
@@ -135,7 +144,8 @@ fn expected_changes(play: Play, blamed: [Appearance]) -> List<Text> {
 
 // Compares all but the advice, which is tested above, and the spacing.
 fn check_diagnosis(play: Play, blamed: [Obstacle]) -> Text {
-  company = if play.actors.size == 1 { "1 actor" } else { "{play.actors.size} actors" }
+  var company = if play.actors.size == 1 { "1 actor" } else { "{play.actors.size} actors" }
+  if play.margin != 0 { company += " and a margin of {show(play.margin)}" }
   var expected: List<Text> = ["The play can't be cast with {company}. These scenes are why."]
   for obstacle in blamed {
     appearances = obstacle.map(id => play.appearances[id])
@@ -143,7 +153,7 @@ fn check_diagnosis(play: Play, blamed: [Obstacle]) -> Text {
     expected += expected_offers(play, appearances) + expected_changes(play, appearances)
   }
 
-  printed = write(play, blamed, :unknown, 0)
+  printed = write(play, blamed, :unknown, none, 0)
   lines = printed.lines().filter(line => line != "").map(line => line.words().list().join(" "))
   expect lines[..lines.size - 1] == expected
   printed

@@ -81,8 +81,8 @@ fn run(options: Options) -> Exit uses files.read, Stdin, Stdout {
 
   (report, exit) = match verdict {
     :cast(plan, is_most_even) => (sheets.write(plan, is_most_even), Exit.cast)
-    :impossible(obstacles, remedy) =>
-      (diagnosis.write(play, obstacles, remedy, options.hire), Exit.impossible)
+    :impossible(obstacles, remedy, narrower) =>
+      (diagnosis.write(play, obstacles, remedy, narrower, options.hire), Exit.impossible)
   }
 
   io.with_stdout(add => add(report)) catch e {

@@ -339,3 +339,104 @@ test "own returns that enter together are listed as the play has them" with scen
       """)
   })
 }
+
+test "a refusal counts what each gap is owed, and offers the widest margin" with scenarios {
+  with_tool(() => {
+    expect run_command("--margin 0:20 -", input: gate.utf8_lossy()) == printed(1, """
+      The play can't be cast with 2 actors and a margin of 0:20. These scenes are why.
+
+      == The gate + The ball ==
+      Enter  From   Exit  To     As     In    Scene
+       0:00  left   4:00  left   Guard  coat  The gate
+       1:00  right  4:30  right  Thief  coat  The gate
+       5:10  right  9:00  right  Queen  gown  The ball
+
+      At 1:00, 2 characters are on stage together: Guard and Thief.
+      Only Bo will play Thief.
+      Only Anke will play Queen.
+
+      Change and walk    At   Gap  Alone  With dresser
+      Guard to Queen   4:00  1:10   2:20          1:05  0:15 short
+      Thief to Queen   4:30  0:40   1:50          0:35  0:15 short
+
+      You need 1 more actor. Run again with --hire 1 for the plan.
+      Or run with --margin 0:05, the widest that works.
+      """)
+    expect run_command("--margin 0:05 -", input: gate.utf8_lossy()).exit_code == 0
+    expect run_command("--margin 0:06 -", input: gate.utf8_lossy()).exit_code == 1
+  })
+}
+
+test "a margin of 0:00 is offered if it works, and none if it doesn't" with scenarios {
+  with_tool(() => {
+    expect run_command("--margin 0:20 -", input: gate.utf8_lossy().replace("5:10", "5:05")).stdout
+      .ends_with("for the plan.\nOr run with --margin 0:00, the widest that works.\n")
+    ran = run_command("--margin 0:20 -", input: gate.utf8_lossy().replace("5:10", "5:04"))
+    expect ran == printed(1, """
+      The play can't be cast with 2 actors and a margin of 0:20. These scenes are why.
+
+      == The gate + The ball ==
+      Enter  From   Exit  To     As     In    Scene
+       0:00  left   4:00  left   Guard  coat  The gate
+       1:00  right  4:30  right  Thief  coat  The gate
+       5:04  right  9:00  right  Queen  gown  The ball
+
+      At 1:00, 2 characters are on stage together: Guard and Thief.
+      Only Bo will play Thief.
+      Only Anke will play Queen.
+
+      Change and walk    At   Gap  Alone  With dresser
+      Guard to Queen   4:00  1:04   2:20          1:05  0:21 short
+      Thief to Queen   4:30  0:34   1:50          0:35  0:21 short
+
+      You need 1 more actor. Run again with --hire 1 for the plan.
+      """)
+  })
+}
+
+test "an offer may be over a minute, however much was asked" with scenarios {
+  with_tool(() => {
+    ran = run_command("--margin 999:59:59 -", input: gate.utf8_lossy().replace("5:10", "7:35"))
+    expect ran.stdout.ends_with("Or run with --margin 2:30, the widest that works.\n")
+  })
+}
+
+test "own returns that can't share the dresser are offered a margin, and no hire" with scenarios {
+  with_tool(() => {
+    play = """
+      character Guard: coat
+      character Thief: coat
+      actor Anke: anyone
+      actor Bo: anyone
+      scene The gate
+        Guard: 0:00 left to 4:00 left
+        Thief: 1:00 left to 4:10 left
+      scene The ball
+        Thief: 5:10 left to 9:00 left, in gown
+        Guard: 5:30 left to 9:00 left, in gown
+      """
+    expect run_at_gate(play, "--margin 0:20") == printed(1, """
+      The play can't be cast with 2 actors and a margin of 0:20. These scenes are why.
+
+      == The gate + The ball ==
+      Enter  From  Exit  To    As     In    Scene
+       0:00  left  4:00  left  Guard  coat  The gate
+       1:00  left  4:10  left  Thief  coat  The gate
+       5:10  left  9:00  left  Thief  gown  The ball
+       5:30  left  9:00  left  Guard  gown  The ball
+
+      At 1:00, 2 characters are on stage together: Guard and Thief.
+      At 5:30, 2 characters are on stage together: Thief and Guard.
+
+      Change and walk    At   Gap  Alone  With dresser
+      Guard to Thief   4:00  1:10   1:50          0:35  needs the dresser
+      Guard to Guard   4:00  1:30   1:50          0:35  needs the dresser
+      Thief to Thief   4:10  1:00   1:50          0:35  needs the dresser
+      Thief to Guard   4:10  1:20   1:50          0:35  needs the dresser
+
+      No number of actors would help, since these are characters' own changes and walks.
+      Give them more time or quicker costumes, and run again to check the rest of the play.
+      Or run with --margin 0:10, the widest that works.
+      """)
+  })
+}

@@ -1,5 +1,6 @@
 // A slow and obvious reading of SPEC.md, which tries everything and calls none of the real code.
 import random { Rng }
+import ./clock { Seconds }
 import ./play { Actor, Appearance, Costume, Cue, Pace, Play, Walks, Willing }
 
 // Makes the walks between three sides.
@@ -154,6 +155,17 @@ pub fn fewest_hires(play: Play) -> Size? {
   var hires: Size = 0
   while not can_be_cast_with(play, hires) { hires += 1 }
   hires
+}
+
+// Tries every second from 0:00 to `most`, and returns none if the play can't be cast with any.
+pub fn widest_margin(play: Play, most: Seconds) -> Seconds? {
+  castings = willing_castings(play).filter(casting => works(Play { ..play, margin: 0 }, casting))
+  for margin in reverse 0..=most {
+    trial = Play { ..play, margin }
+    if castings.any(casting => works(trial, casting)) { return margin }
+  }
+
+  none
 }
 
 // Returns the play that's made of just these appearances, and their characters.

@@ -4,6 +4,7 @@ import ./dresser
 import ./effort { Effort }
 import ./gap
 import ./hiring { Remedy }
+import ./margins { Widest }
 import ./obstacles { Obstacle }
 import ./plan { Plan }
 import ./play { ActorId, Play }
@@ -13,12 +14,12 @@ import ./timing { Timing }
 
 pub type Verdict =
   | cast(plan: Plan, is_most_even: Bool)
-  | impossible(obstacles: List<Obstacle>, remedy: Remedy)
+  | impossible(obstacles: List<Obstacle>, remedy: Remedy, narrower: Widest?)
 
 // Fails if `steps` aren't enough to tell whether the play can be cast.
 pub fn decide(play: Play, steps: Int) -> Verdict {
   // Nobody is told to hire, and no scene is blamed, unless a search has run to its end in vain.
-  claim if succeeds and result is :impossible(_, _) {
+  claim if succeeds and result is :impossible(_, _, _) {
     any search.solve(searched, _) returned found {
       found is none and searched.play == play and searched.appearances == play.all_appearances()
     }
@@ -42,7 +43,8 @@ fn diagnose(play: Play, timing: Timing, steps: Int) -> Verdict {
   // If hiring can't help, the scenes to show are those that would defeat any company.
   company = hiring.with_hires(play, if remedy == :restage { play.characters.size } else { 0 })
   share = steps / 20  // Explaining takes many searches, so each gets less.
-  :impossible(obstacles.find(company, timing, share), remedy)
+  blamed = obstacles.find(company, timing, share)
+  :impossible(blamed, remedy, margins.widest_below(play, play.margin, steps))
 }
 
 fn dress(play: Play, casting: [ActorId], steps: Int) -> Plan {

@@ -49,7 +49,7 @@ test "whenever the effort runs out, a play that can't be cast gets true advice o
 
     for steps in efforts() {
       verdict = decide(play, steps) catch _ { continue }
-      :impossible(blamed, remedy) = verdict else panic("a play that can't be cast got a plan")
+      :impossible(blamed, remedy, _) = verdict else panic("a play that can't be cast got a plan")
       excerpts = blamed.map(obstacle => model.excerpt(play, obstacle))
       expect not excerpts.is_empty() and not excerpts.any(excerpt => model.can_be_cast(excerpt))
       match remedy {
@@ -68,6 +68,30 @@ test "whenever the effort runs out, a play that can't be cast gets true advice o
   expect restaged > 50
 }
 
+test "whenever the effort runs out, a margin that's offered gets a plan with the same effort" {
+  var offered = 0
+  for seed in 0..200 {
+    play = Company.cautious.play(seed)
+    if model.can_be_cast(play) { continue }
+
+    truth = model.widest_margin(play, play.margin)
+    for steps in efforts() {
+      verdict = decide(play, steps) catch _ { continue }
+      :impossible(_, _, narrower) = verdict else panic("a play that can't be cast got a plan")
+      if steps == plenty {
+        expect narrower == truth.map(margin => Widest { margin, is_certain: true })
+      }
+
+      widest = narrower else continue
+      expect gets_plan(Play { ..play, margin: widest.margin }, steps)
+      expect widest.margin == truth or not widest.is_certain
+      offered += 1
+    }
+  }
+
+  expect offered > 100
+}
+
 const farce: [u8] = embed "../test/farce.play"
 
 // Small plays won't do here, since their searches seldom give up on one number and not on a larger.
@@ -79,12 +103,12 @@ test "the advice is the fewest hires that get a plan with the same effort" {
     play = Play { ..written, actors: rng.sample(written.actors, rng.below(7)) }
     steps = rng.between(50_000, 1_500_000)
     verdict = decide(play, steps) catch _ { continue }
-    :impossible(_, :hire(advised) | :hire_at_most(advised)) = verdict else continue
+    :impossible(_, :hire(advised) | :hire_at_most(advised), _) = verdict else continue
     for count in 1..=advised {
       expect gets_plan(hiring.with_hires(play, count), steps) == (count == advised)
     }
 
-    doubtful += Int(verdict is :impossible(_, :hire_at_most(_)))
+    doubtful += Int(verdict is :impossible(_, :hire_at_most(_), _))
   }
 
   expect doubtful > 5
@@ -106,7 +130,7 @@ test "a crowded scene is named, even if there's no effort to count the hires" {
       Guard: 2:00 left to 3:00 left
       Thief: 2:00 left to 3:00 left
     """)
-  expect decide(play, 0) == :impossible([[1, 2]], :unknown)
+  expect decide(play, 0) == :impossible([[1, 2]], :unknown, none)
 }
 
 test "a play for six actors and thirty-one characters that has a plan gets one" {
@@ -126,7 +150,7 @@ test "if some of those six drop out, no more hires are demanded than have left" 
   for seed in 0..20 {
     known = planted.plan(seed).play
     play = Play { ..known, actors: known.actors[left..] }
-    :impossible(_, remedy) = decide(play, 3_000_000) else continue
+    :impossible(_, remedy, _) = decide(play, 3_000_000) else continue
     expect remedy != :restage
     if remedy is :hire(count) {
       expect count <= left

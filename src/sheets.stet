@@ -3,6 +3,7 @@
 import unicode
 import ./clock { show }
 import ./gap { Gap }
+import ./margins { Widest }
 import ./plan { Plan }
 import ./play { ActorId, AppearanceId, Play }
 
@@ -38,6 +39,16 @@ fn cast_list(plan: Plan) -> Text {
 
 fn margin_sheet(plan: Plan) -> Text {
   "== The margin ==\nThe margin is {show(plan.play.margin)}.\n{tight_returns(plan)}"
+}
+
+// Ends a sentence with the margin, and how sure it is that none is wider.
+pub fn widest_margin(widest: Widest) -> Text {
+  show(widest.margin)
+    + if widest.is_certain {
+      ", the widest that works."
+    } else {
+      ". A larger --effort might widen it."
+    }
 }
 
 // Lists the own returns that have less than the margin, if they have a change or a walk.
