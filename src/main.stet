@@ -16,20 +16,23 @@ const steps_per_effort = 2_000_000_000
 
 type EffortLevel = Int where 1 <= it <= 1_000_000
 
-type MarginOption = exactly(Seconds)
+type MarginOption = exactly(Seconds) | most
 
 MarginOption is Shown {
   fn text(self) -> Text {
     match self {
       :exactly(seconds) => clock.show(seconds)
+      :most => "most"
     }
   }
 }
 
 MarginOption is FromText {
-  misfit = "must be a time from 0:00 to 999:59:59, such as 0:20"
+  misfit = "must be most, or a time from 0:00 to 999:59:59, such as 0:20"
 
-  fn read(text: Str) -> MarginOption? { :exactly(try clock.parse(text)) }
+  fn read(text: Str) -> MarginOption? {
+    if text == "most" { :most } else { :exactly(try clock.parse(text)) }
+  }
 }
 
 // Shares a play's roles among a few actors, allowing for costume changes and backstage walks.
@@ -37,7 +40,7 @@ data Options {
   play: cli.FileOrDash,     // the play file, or - for standard input
   hire: u16 = 0,            // add N actors who will play anyone
   effort: EffortLevel = 1,  // search N times as long before settling or giving up
-  margin: MarginOption?,    // leave this much to spare in every gap, whatever the play says
+  margin: MarginOption?,    // leave TIME to spare in each gap, or "most" for up to 1:00
 }
 
 Options is cli.Cli { play as "PLAY", margin as "--margin TIME" }
@@ -70,9 +73,21 @@ fn run(options: Options) -> Exit uses files.read, Stdin, Stdout {
     fail bad_input("--hire asks for more actors than the play has characters")
   }
 
-  var play = hiring.with_hires(written, options.hire)
-  if options.margin is some(:exactly(seconds)) { play.margin = seconds }
-  verdict = planner.decide(play, options.effort * steps_per_effort) catch _ {
+  margin: Seconds = match options.margin {
+    none => written.margin
+    some(:exactly(seconds)) => seconds
+    some(:most) => 0  // If the play is refused, that's with no margin.
+  }
+
+  play = Play { ..hiring.with_hires(written, options.hire), margin }
+  steps = options.effort * steps_per_effort
+  verdict = {
+    if options.margin is some(:most) {
+      planner.decide_with_most_margin(play, steps)
+    } else {
+      planner.decide(play, steps)
+    }
+  } catch _ {
     fail Failure {
       exit: :undecided,
       message: "no casting was found yet, but there may be one: try a larger --effort",
@@ -80,7 +95,7 @@ fn run(options: Options) -> Exit uses files.read, Stdin, Stdout {
   }
 
   (report, exit) = match verdict {
-    :cast(plan, is_most_even) => (sheets.write(plan, is_most_even), Exit.cast)
+    :cast(plan, is_most_even, widest) => (sheets.write(plan, is_most_even, widest), Exit.cast)
     :impossible(obstacles, remedy, narrower) =>
       (diagnosis.write(play, obstacles, remedy, narrower, options.hire), Exit.impossible)
   }

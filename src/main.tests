@@ -440,3 +440,115 @@ test "own returns that can't share the dresser are offered a margin, and no hire
       """)
   })
 }
+
+test "the most margin counts a wait for the dresser" with scenarios {
+  with_tool(() => {
+    play = """
+      character Guard: coat
+      character Thief: coat
+      character Queen: gown
+      character Duchess: gown
+      actor Anke: Guard, Queen
+      actor Bo: Thief, Duchess
+      scene The gate
+        Guard: 0:00 left to 4:00 left
+        Thief: 1:00 left to 4:10 left
+      scene The ball
+        Duchess: 5:10 left to 9:00 left
+        Queen: 5:30 left to 9:00 left
+      """
+    expect run_at_gate(play, "--margin most") == printed(0, """
+      == The cast ==
+      Actor  On stage  Roles
+      Anke       7:30  Guard, Queen
+      Bo         7:00  Thief, Duchess
+
+      No casting that works shares the stage time more evenly.
+
+      == The margin ==
+      The margin is 0:10, the widest that works.
+
+      == Anke ==
+      Enter  From  Exit  To    As     In    Scene
+       0:00  left  4:00  left  Guard  coat  The gate
+               > change WITH THE DRESSER at left (4:45 to 5:20), 0:10 to spare
+       5:30  left  9:00  left  Queen  gown  The ball
+
+      == Bo ==
+      Enter  From  Exit  To    As       In    Scene
+       1:00  left  4:10  left  Thief    coat  The gate
+               > change WITH THE DRESSER at left (4:10 to 4:45), 0:25 to spare
+       5:10  left  9:00  left  Duchess  gown  The ball
+
+      == The dresser ==
+      From  Until  Side  Actor  Change        To spare  Alone
+      4:10   4:45  left  Bo     coat to gown      0:25  0:50 late
+      4:45   5:20  left  Anke   coat to gown      0:10  0:20 late
+      """)
+  })
+}
+
+test "the most margin stops at a minute, and isn't held back by own returns" with scenarios {
+  with_tool(() => {
+    play = """
+      character Mira: coat
+      actor Anke: anyone
+      scene The platform
+        Mira: 0:00 left to 2:00 left
+        Mira: 2:10 left to 4:00 left
+        Mira: 4:45 right to 6:00 right
+      scene The ball
+        Mira: 7:55 right to 9:00 right, in gown
+        Mira: 9:40 right to 12:00 right
+      """
+    expect run_at_gate(play, "--margin most") == printed(0, """
+      == The cast ==
+      Actor  On stage  Roles
+      Anke       8:30  Mira
+
+      No casting that works shares the stage time more evenly.
+
+      == The margin ==
+      The margin is 1:00.
+      The script leaves less for these:
+      Exit  Enter  As    To spare
+      4:00   4:45  Mira      0:15
+      9:00   9:40  Mira      0:15
+
+      == Anke ==
+      Enter  From    Exit  To     As    In    Scene
+       0:00  left    2:00  left   Mira  coat  The platform
+               > 0:10 to spare
+       2:10  left    4:00  left   Mira  coat  The platform
+               > walk to right (0:30), 0:15 to spare
+       4:45  right   6:00  right  Mira  coat  The platform
+               > change WITH THE DRESSER at right (6:00 to 6:35), 1:20 to spare
+       7:55  right   9:00  right  Mira  gown  The ball
+               > change WITH THE DRESSER at right (9:00 to 9:25), 0:15 to spare
+       9:40  right  12:00  right  Mira  coat  The ball
+
+      == The dresser ==
+      From  Until  Side   Actor  Change        To spare  Alone
+      6:00   6:35  right  Anke   coat to gown      1:20  0:05 to spare
+      9:00   9:25  right  Anke   gown to coat      0:15  0:40 late
+      """)
+  })
+}
+
+test "the most margin replaces the file's, may be 0:00, and counts the hires" with scenarios {
+  with_tool(() => {
+    tight = "margin 0:20\n" + gate.utf8_lossy().replace("5:10", "5:05")
+    expect run_command("--margin most -", input: tight).stdout
+      .contains("\n\n== The margin ==\nThe margin is 0:00, the widest that works.\n\n== Anke ==\n")
+    expect run_command("--margin most --hire 1 -", input: tight).stdout
+      .contains("\nThe margin is 1:00.\n")
+  })
+}
+
+test "the most margin changes nothing for a play that can't be cast at all" with scenarios {
+  with_tool(() => {
+    rushed = "margin 0:20\n" + gate.utf8_lossy().replace("5:10", "5:04")
+    expect run_command("--margin most -", input: rushed)
+      == CommandResult { exit_code: 1, stdout: rushed_report.utf8_lossy() }
+  })
+}

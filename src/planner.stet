@@ -1,5 +1,6 @@
 // Takes a play through each step to its verdict.
 import ./balance
+import ./clock { Seconds }
 import ./dresser
 import ./effort { Effort }
 import ./gap
@@ -13,7 +14,7 @@ import ./search
 import ./timing { Timing }
 
 pub type Verdict =
-  | cast(plan: Plan, is_most_even: Bool)
+  | cast(plan: Plan, is_most_even: Bool, widest: Widest?)
   | impossible(obstacles: List<Obstacle>, remedy: Remedy, narrower: Widest?)
 
 // Fails if `steps` aren't enough to tell whether the play can be cast.
@@ -26,14 +27,35 @@ pub fn decide(play: Play, steps: Int) -> Verdict {
   }
 
   // A plan keeps the rules of this very play, with no actor added and no cue moved.
-  claim if succeeds and result is :cast(plan, _) { plan.play == play }
+  claim if succeeds and result is :cast(plan, _, _) { plan.play == play }
 
   timing = Timing(play)
   puzzle = Puzzle.whole(play, timing)
   var effort = Effort(steps)
   draft = search.solve(puzzle, edit effort) else return diagnose(play, timing, steps)
   balanced = balance.even_out(draft, steps)
-  :cast(dress(play, balanced.casting, steps), balanced.is_best)
+  :cast(dress(play, balanced.casting, steps), balanced.is_best, none)
+}
+
+const most_margin: Seconds = 60
+
+// Decides with the widest margin that the company can keep, in place of the play's own. A plan only
+// has a `widest` if that falls short of `most_margin`.
+pub fn decide_with_most_margin(play: Play, steps: Int) -> Verdict {
+  claim if succeeds and result is :cast(plan, _, widest) {
+    plan.play == Play { ..play, margin: widest?.margin else most_margin }
+  }
+
+  bare = Play { ..play, margin: 0 }
+  timing = Timing(bare)
+  puzzle = Puzzle.whole(bare, timing)
+  var effort = Effort(steps)
+  if search.solve(puzzle, edit effort) is none { return diagnose(bare, timing, steps) }
+
+  widest = margins.widest_below(play, most_margin + 1, steps) else panic("0:00 has just worked")
+  :cast(plan, is_most_even, _) = decide(Play { ..play, margin: widest.margin }, steps)
+    else panic("the same search has just found a casting")
+  :cast(plan, is_most_even, if widest.margin < most_margin { widest } else { none })
 }
 
 fn diagnose(play: Play, timing: Timing, steps: Int) -> Verdict {

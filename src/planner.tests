@@ -1,4 +1,5 @@
 import random
+import ./effort { OutOfEffort }
 import ./model { Company }
 import ./parser
 import ./planted
@@ -6,7 +7,7 @@ import ./samples
 
 test "every play that can be cast gets a plan that passes the check" (company: Company, seed: Int) {
   play = company.play(seed)
-  expect (decide(play, 1_000_000) is :cast(_, _)) == model.can_be_cast(play)
+  expect (decide(play, 1_000_000) is :cast(_, _, _)) == model.can_be_cast(play)
 }
 
 const plenty = 20_000_000
@@ -27,7 +28,7 @@ test "whenever the effort runs out, a play that can be cast gets a true plan or 
         continue
       }
 
-      :cast(plan, is_most_even) = verdict else panic("a play that can be cast was refused")
+      :cast(plan, is_most_even, _) = verdict else panic("a play that can be cast was refused")
       expect plan.play == play and model.works(play, plan.casting)
       if not model.is_most_even(play, plan.casting) {
         expect not is_most_even
@@ -92,6 +93,41 @@ test "whenever the effort runs out, a margin that's offered gets a plan with the
   expect offered > 100
 }
 
+test "whenever the effort runs out, the most margin gives the verdict that asking for it would" {
+  company = each(Company.all)
+  var certain = 0, doubtful = 0, refused = 0
+  for seed in 0..80 {
+    play = company.play(seed)
+    truth = model.widest_margin(play, 60)
+    for steps in efforts() {
+      bare = decide(Play { ..play, margin: 0 }, steps) catch _ {
+        expect decide_with_most_margin(play, steps) fails OutOfEffort {}
+        continue
+      }
+
+      verdict = decide_with_most_margin(play, steps)
+      :cast(plan, is_most_even, widest) = verdict else {
+        expect verdict == bare and truth is none
+        refused += 1
+        continue
+      }
+
+      expect decide(plan.play, steps) == :cast(plan, is_most_even, none)
+      expect model.works(plan.play, plan.casting)
+      expect (widest is none) == (plan.play.margin == 60)
+      if widest?.is_certain == false {
+        expect steps < plenty
+        doubtful += 1
+      } else {
+        expect plan.play.margin == truth
+        certain += 1
+      }
+    }
+  }
+
+  expect certain > 100 and doubtful > 0 and refused > 100
+}
+
 const farce: [u8] = embed "../test/farce.play"
 
 // Small plays won't do here, since their searches seldom give up on one number and not on a larger.
@@ -116,7 +152,7 @@ test "the advice is the fewest hires that get a plan with the same effort" {
 
 fn gets_plan(play: Play, steps: Int) -> Bool {
   verdict = decide(play, steps) catch _ { return false }
-  verdict is :cast(_, _)
+  verdict is :cast(_, _, _)
 }
 
 test "a crowded scene is named, even if there's no effort to count the hires" {
@@ -136,7 +172,7 @@ test "a crowded scene is named, even if there's no effort to count the hires" {
 test "a play for six actors and thirty-one characters that has a plan gets one" {
   for seed in 0..100 {
     known = planted.plan(seed)
-    :cast(plan, is_most_even) = decide(known.play, 3_000_000) else panic("it has a plan")
+    :cast(plan, is_most_even, _) = decide(known.play, 3_000_000) else panic("it has a plan")
     if is_most_even {
       expect model.unevenness(known.play, plan.casting)
         <= model.unevenness(known.play, known.casting)
@@ -159,4 +195,11 @@ test "if some of those six drop out, no more hires are demanded than have left" 
   }
 
   expect demanded > 10
+}
+
+const ringbahn: [u8] = embed "../examples/ringbahn.play"
+
+test "Ringbahn can have 0:45" {
+  verdict = decide_with_most_margin(parser.parse(ringbahn.utf8_lossy()), 10_000_000)
+  expect verdict is :cast(_, _, widest) and widest == Widest { margin: 45, is_certain: true }
 }

@@ -7,9 +7,10 @@ import ./margins { Widest }
 import ./plan { Plan }
 import ./play { ActorId, AppearanceId, Play }
 
-pub fn write(plan: Plan, is_most_even: Bool) -> Text {
+// `widest` is given if the plan's margin is all that a search could get.
+pub fn write(plan: Plan, is_most_even: Bool, widest: Widest? = none) -> Text {
   var sheets: List<Text> = [cast_list(plan), evenness(is_most_even)]
-  if plan.play.margin > 0 { sheets.push(margin_sheet(plan)) }
+  if plan.play.margin > 0 or widest is not none { sheets.push(margin_sheet(plan, widest)) }
   for actor in 0..plan.play.actors.size { sheets.push(evening(plan, actor)) }
   sheets.push(dressers_evening(plan))
   sheets.join("\n")
@@ -37,8 +38,9 @@ fn cast_list(plan: Plan) -> Text {
   "== The cast ==\n{unicode.format_table(rows, [:left, :right])}"
 }
 
-fn margin_sheet(plan: Plan) -> Text {
-  "== The margin ==\nThe margin is {show(plan.play.margin)}.\n{tight_returns(plan)}"
+fn margin_sheet(plan: Plan, widest: Widest?) -> Text {
+  margin = if widest is some(found) { widest_margin(found) } else { "{show(plan.play.margin)}." }
+  "== The margin ==\nThe margin is {margin}\n{tight_returns(plan)}"
 }
 
 // Ends a sentence with the margin, and how sure it is that none is wider.

@@ -149,7 +149,7 @@ test "the sheets for small plays can be followed to the second" {
   var rehearsed = 0
   for seed in 0..500 {
     play = hiring.with_hires(company.play(seed), 1)
-    :cast(plan, is_most_even) = planner.decide(play, 1_000_000) else continue
+    :cast(plan, is_most_even, _) = planner.decide(play, 1_000_000) else continue
     rehearse(play, write(plan, is_most_even))
     rehearsed += 1
   }
@@ -162,21 +162,32 @@ const ringbahn: [u8] = embed "../examples/ringbahn.play"
 test "so can the sheets for thirty-one characters and six actors" {
   play = parser.parse(ringbahn.utf8_lossy())
   expect play.characters.size == 31 and play.actors.size == 6
-  :cast(plan, is_most_even) = planner.decide(play, 10_000_000) else panic("it can be cast")
+  :cast(plan, is_most_even, _) = planner.decide(play, 10_000_000) else panic("it can be cast")
   rehearse(play, write(plan, is_most_even))
 }
 
 test "so can they with a margin" {
   play = Play { ..parser.parse(ringbahn.utf8_lossy()), margin: 45 }
-  :cast(plan, is_most_even) = planner.decide(play, 10_000_000) else panic("it can be cast")
+  :cast(plan, is_most_even, _) = planner.decide(play, 10_000_000) else panic("it can be cast")
   rehearse(play, write(plan, is_most_even))
 }
 
 test "a casting is only called the most even if that's known" {
-  :cast(plan, _) =
+  :cast(plan, _, _) =
     planner.decide(parser.parse(ringbahn.utf8_lossy()), 10_000_000) else panic("it can be cast")
   sure = "No casting that works shares the stage time more evenly."
   doubtful = "This is the most even casting found. A larger --effort might improve on it."
   expect write(plan, true).lines().has(sure)
   expect write(plan, false) == write(plan, true).replace(sure, doubtful)
+}
+
+test "a margin is only called the widest if that's known" {
+  play = Play { ..parser.parse(ringbahn.utf8_lossy()), margin: 20 }
+  :cast(plan, _, _) = planner.decide(play, 10_000_000) else panic("it can be cast")
+  (is_certain, line) = each(
+    (true, "The margin is 0:20, the widest that works."),
+    (false, "The margin is 0:20. A larger --effort might widen it."),
+  )
+  expect write(plan, true, Widest { margin: 20, is_certain })
+    == write(plan, true).replace("The margin is 0:20.", line)
 }
