@@ -27,6 +27,11 @@ pub fn Gap.between(play: Play, from: AppearanceId, to: AppearanceId) -> Gap {
     }
   }
 
+  // No margin puts a character's own return beyond the dresser's help.
+  claim if play.appearances[from].character == play.appearances[to].character {
+    result.need() != :more_time or result.spare_helped() < 0
+  }
+
   before = play.appearances[from]
   after = play.appearances[to]
   worn = play.costumes[before.costume]

@@ -30,6 +30,14 @@ pub fn widest_below(play: Play, too_wide: Seconds, steps: Int) -> Widest? {
 
   var kept = -1, ceiling: Int = too_wide, is_certain = true
   while ceiling - kept > 1 {
+    invariant -1 <= kept < ceiling <= too_wide
+    invariant kept == -1 or try_margin(play, kept, steps) == :possible
+    invariant if ceiling == too_wide {
+      is_certain
+    } else {
+      try_margin(play, ceiling, steps) == if is_certain { :impossible } else { :unknown }
+    }
+
     margin = (kept + ceiling) / 2
     answer = try_margin(play, margin, steps)
     if answer == :possible {
@@ -49,9 +57,15 @@ const brief_tries = 60
 // A search that gave up says nothing about wider margins, whose castings are often easier to find.
 // This looks briefly at those below the ceiling, widest first, for about the effort of one search.
 fn easy_margin(play: Play, gave_up: Seconds, ceiling: Seconds, steps: Int) -> Seconds? {
+  claim if result is some(found) {
+    gave_up < found < ceiling and try_margin(play, found, steps) == :possible
+  }
+
   stride = (ceiling - gave_up).ceil_div(brief_tries)
   var margin = ceiling - 1
   while margin > gave_up {
+    invariant margin < ceiling
+
     is_easy = try_margin(play, margin, steps / brief_tries) == :possible
     if is_easy and try_margin(play, margin, steps) == :possible { return margin }
     margin -= stride
@@ -61,6 +75,13 @@ fn easy_margin(play: Play, gave_up: Seconds, ceiling: Seconds, steps: Int) -> Se
 }
 
 fn try_margin(play: Play, margin: Seconds, steps: Int) -> Answer {
+  claim any search.answer(searched, given) returned answer {
+    answer == result
+      and given == steps
+      and searched.play == Play { ..play, margin }
+      and searched.appearances == play.all_appearances()
+  }
+
   trial = Play { ..play, margin }
   search.answer(Puzzle.whole(trial, Timing(trial)), steps)
 }

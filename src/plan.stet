@@ -37,6 +37,21 @@ pub type Plan {
       }
     }
   }
+  // Whoever comes back as someone else has the whole margin off stage.
+  claim every to, after in @play.appearances {
+    every from, before in @play.appearances {
+      if rules.is_gap(@play, @casting, from, to) and before.character != after.character {
+        before.exit.at + @play.margin <= after.entrance.at
+      }
+    }
+  }
+  // Nobody loses any of the margin by waiting for the dresser.
+  claim every call in @calls {
+    before = @play.appearances[call.from]
+    after = @play.appearances[call.to]
+    call.end + @play.walks[call.side][after.entrance.side] + @play.margin <= after.entrance.at
+      or call.start == before.exit.at + @play.walks[before.exit.side][call.side]
+  }
 
 // Returns none if the proposal breaks a rule.
 pub fn Plan.checked(play: Play, casting: [ActorId], calls: [Call]) -> Plan? {
@@ -182,4 +197,13 @@ proof fn exits_before_entering(play: Play, casting: [ActorId], calls: [Call], fr
       is some(last) {
     exits_before_entering(play, casting, calls, from, last)
   }
+}
+
+// This is why ruling out one margin rules out all that are wider.
+pub proof fn keeps_narrower_margin(play: Play, casting: [ActorId], calls: [Call], margin: Seconds) {
+  require margin <= play.margin
+  require rules.covers_every_gap(play, casting, calls)
+  require rules.is_dressers_round(play, casting, calls)
+  claim rules.covers_every_gap(Play { ..play, margin }, casting, calls)
+  claim rules.is_dressers_round(Play { ..play, margin }, casting, calls)
 }

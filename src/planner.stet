@@ -29,6 +29,11 @@ pub fn decide(play: Play, steps: Int) -> Verdict {
   // A plan keeps the rules of this very play, with no actor added and no cue moved.
   claim if succeeds and result is :cast(plan, _, _) { plan.play == play }
 
+  // Any margin that's offered comes from searches of this play, with the same effort.
+  claim if succeeds and result is :impossible(_, _, narrower) {
+    narrower == margins.widest_below(play, play.margin, steps)
+  }
+
   timing = Timing(play)
   puzzle = Puzzle.whole(play, timing)
   var effort = Effort(steps)
@@ -44,6 +49,19 @@ const most_margin: Seconds = 60
 pub fn decide_with_most_margin(play: Play, steps: Int) -> Verdict {
   claim if succeeds and result is :cast(plan, _, widest) {
     plan.play == Play { ..play, margin: widest?.margin else most_margin }
+  }
+
+  claim if succeeds and result is :cast(_, _, some(widest)) {
+    widest == margins.widest_below(play, most_margin + 1, steps)
+  }
+
+  // A refusal still needs a search that has run to its end, and that's with no margin at all.
+  claim if succeeds and result is :impossible(_, _, _) {
+    any search.solve(searched, _) returned found {
+      found is none
+        and searched.play == Play { ..play, margin: 0 }
+        and searched.appearances == play.all_appearances()
+    }
   }
 
   bare = Play { ..play, margin: 0 }
