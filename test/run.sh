@@ -40,6 +40,9 @@ expect_count 2000 ' Scene [0-9]'
 # There are far too many castings to rule out, so this one mustn't be called the most even.
 expect_count 1 '^This is the most even casting found'
 
+expect_exit 0 epic.play --margin most
+expect_count 1 '^The margin is 1:00.$'
+
 epic 8 > short.play
 expect_exit 1 short.play
 expect_count 200 '^== Scene '
@@ -60,6 +63,16 @@ awk 'BEGIN {
 }' > chorus.play
 expect_exit 4 chorus.play
 grep -q 'there may be one' err
+expect_exit 4 chorus.play --margin most
+
+# In 10:10 they fit with 0:10 to spare, and the search gives up on every margin that's wider.
+sed 's/10:59/11:10/' chorus.play > roomier.play
+expect_exit 0 roomier.play --margin most
+expect_count 1 '^The margin is 0:10. A larger --effort might widen it.$'
+
+# With a margin longer than the evening, none of the thirty can wait for the dresser.
+expect_exit 1 roomier.play --margin 999:59:59
+expect_count 1 '^Or run with --margin 0:10. A larger --effort might widen it.$'
 
 # An easy play is answered at once, however much effort is allowed.
 cat > duet.play <<'END'
