@@ -23,6 +23,7 @@
 - Printed times are the true ones, with the margin counted in what's to spare. Only a diagnosis's "short" counts what a gap is owed.
 - `most` is only for the option, and a wrong margin line is a mistake even if the option replaces it.
 - If the play can't be cast at 0:00, or that search gives up, `--margin most` answers as if there were no margin.
+- If a search gives up while looking for the widest margin, wider ones only get a brief try. A refusal offers no margin if the searches found none, even if some gave up.
 - A character's own exit and return need the walk and any change, just as two roles do.
 - If no number of hires would help, only the scenes that cause that are shown.
 - A diagnosis counts everyone who is on stage at a crowded moment, but only names the blamed.

@@ -9,7 +9,9 @@
 |-|-|
 | `PLAY` | The play file, or `-` for standard input. |
 | `--hire N` | Add N actors who will play anyone. |
-| `--effort N` | Search N times as long. For a play of this size, the default takes a few seconds, or that long for each number of hires that's hard to settle. |
+| `--margin TIME` | Leave this much to spare in every gap, in place of the play's own `margin`. |
+| `--margin most` | Leave as much as these actors can, up to 1:00. |
+| `--effort N` | Search N times as long. For a play of this size, the default takes a few seconds, or that long for each number of hires or margin that's hard to settle. |
 
 It exits with 0 for a plan, 1 if the play can't be cast, 2 for a mistake in the input, 3 if the output couldn't be written, and 4 if the search gave up without an answer either way.
 
@@ -42,6 +44,7 @@ This is examples/gate.play.
 - A change takes the old costume's `off` plus the new one's `on`, and no time if the costume is the same. Leave out `with dresser` if help makes no difference.
 - A `character` has a usual costume, which `, in gown` replaces for one appearance.
 - An `actor` is willing to play a list of characters, `anyone`, or `anyone but` a list.
+- One line such as `margin 0:20` may go anywhere. See "Leaving a margin" below.
 - Only appearances are indented. Declare a name before you use it. Names may have spaces, and their case doesn't matter. `#` begins a comment.
 
 ## Reading the answer
@@ -92,11 +95,32 @@ If the Queen enters six seconds sooner, it no longer works:
 
 Each section is pared down to the appearances that make the trouble, as far as the effort allows. A second problem in the same scene, or one that's very hard to pin down, may only show once the others are mended.
 
+## Leaving a margin
+Every gap is owed the margin: that much has to be left after the change, the walk and any wait for the dresser. The dresser comes to each change that can't have it otherwise, and stage time is evened out among the castings that keep it. All printed times are still the true ones.
+
+No casting can widen a character's own return. If an actor exits and next enters as the same character, the gap is owed no more than it would have with the dresser to itself. The plan lists those that get less than the margin, unless they have no change and no walk.
+
+    $ tmp/doubling examples/ringbahn.play --margin most
+    ...
+    == The margin ==
+    The margin is 0:45, the widest that works.
+    ...
+
+If the margin can't be kept, the scenes, the hires and the "short" column are for that margin. A last line offers the widest that these actors can keep, if one is found.
+
+    $ tmp/doubling examples/gate.play --margin 0:20
+    The play can't be cast with 2 actors and a margin of 0:20. These scenes are why.
+    ...
+    You need 1 more actor. Run again with --hire 1 for the plan.
+    Or run with --margin 0:05, the widest that works.
+
+Where a search gave up on a second more, both say "A larger --effort might widen it" in place of "the widest".
+
 ## How sure it is
 **Checked on every run, by a check that's proved.** The search only proposes a plan. The check is proved to accept just the plans that keep these rules (src/plan.stet and src/rules.stet), and the program stops rather than print any other. The proof starts from the play as it was read, and stops at the plan, before it's printed.
 - Each character belongs to exactly one actor, who is willing to play them.
 - Nobody is on stage as two people at once, or due with the dresser while on stage.
-- Every gap covers the costume change and the backstage walk, to the second.
+- Every gap covers the costume change, the backstage walk and any wait for the dresser, and then has what it's owed, to the second.
 - The dresser helps one person at a time, and has time to walk to the next.
 - The dresser is only called for a real change of costume, and only once for each.
 
@@ -104,17 +128,20 @@ Each section is pared down to the appearances that make the trouble, as far as t
 - A play is only refused once a search has ruled it out.
 - "You need N more" is only concluded if one search found a casting with N hires, and another ruled out one fewer. If the second gave up, the answer is "at most N", and every smaller number that isn't ruled out was tried.
 - "No number of actors would help" is only concluded if a search ruled out a hire for every character.
+- A margin is only offered, or chosen by `most`, if a search with the whole effort found a casting for it. It's only called the widest if a search ruled out a second more.
 - What gets the blame is a part of the play that a search ruled out, or else the whole play.
 
 **Also proved.**
 - The dresser's evening is planned a rush at a time. Splitting it loses no change, and leaves time for any walk between one rush and the next.
+- A plan that keeps a margin keeps every narrower one, so ruling out a second more rules out all that are wider.
 - The parser's test for shortcuts refuses just the walks that a detour beats. No play can hold such a walk, which is checked at run time.
 
 The compiler keeps the clock and the system's random numbers out of the planning, so an answer can be repeated.
 
 **Only tested.**
-- That a casting is found if there is one, that the blamed scenes can't be cast, that the number of hires is the least, and that a casting called the most even is so. These are compared with trying every casting, on hundreds or thousands of plays with up to six actors and eight characters, and again with the effort running out part way. If the number of hires or the evenness is left in doubt, the output says so.
+- That a casting is found if there is one, that the blamed scenes can't be cast, that the number of hires is the least, that a margin called the widest is so, and that a casting called the most even is so. These are compared with trying every casting, on hundreds or thousands of plays with up to six actors and eight characters, and again with the effort running out part way. If the number of hires, the margin or the evenness is left in doubt, the output says so.
+- That a run with the margin that was offered gets a plan with the same effort, on those same small plays.
 - At six actors and thirty-one characters, only that a play written around a known plan gets a plan, and that no more hires are demanded than actors have dropped out of it. On one hard play, that no fewer hires than advised would get a plan.
 - That the dresser's round is found if there is one, against trying every order, and that free time goes to the tightest changes, with comfortable calls put off for them, against trying every second.
-- Reading the play file, by reading back generated plays.
+- Reading the play file, by reading back generated plays, and that `--margin` replaces its margin.
 - Printing. A test follows the sheets with a stopwatch, and another works out each line of a diagnosis afresh.
