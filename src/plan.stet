@@ -63,7 +63,7 @@ pub fn Plan.checked(play: Play, casting: [ActorId], calls: [Call]) -> Plan? {
     plan.play == play and plan.casting == casting and plan.calls == calls
   }
 
-  if not has_willing_actors(play, casting) { return none }
+  if not has_allowed_actors(play, casting) { return none }
   if not has_time_for_gaps(play, casting, calls) { return none }
   if not can_answer_calls(play, casting, calls) { return none }
 
@@ -92,11 +92,11 @@ pub fn previous(play: Play, casting: [ActorId], to: AppearanceId) -> AppearanceI
   play.appearances[..to].find_last_where(earlier => casting[earlier.character] == actor)
 }
 
-fn has_willing_actors(play: Play, casting: [ActorId]) -> Bool {
+fn has_allowed_actors(play: Play, casting: [ActorId]) -> Bool {
   claim result == rules.is_fully_cast(play, casting)
 
   for character, actor in casting {
-    if actor >= play.actors.size or not play.actors[actor].will_play(character) { return false }
+    if actor >= play.actors.size or not play.may_cast(character, actor) { return false }
   }
 
   casting.size == play.characters.size

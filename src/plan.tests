@@ -24,6 +24,17 @@ test "each character needs one willing actor" {
   expect not passes(play, [0], []) and not passes(play, [0, 0, 0], [])
 }
 
+test "a fixed role goes to the actor who is named for it, who may have others too" {
+  (named, actor) = (each(0..2), each(0..2))
+  play = Play { ..guard_then_queen("5:00 left"), fixed: Map.of_pairs([(1, named)]) }
+  expect passes(play, [0, actor], []) == (actor == named)
+}
+
+test "a role that's fixed to an unwilling actor goes to nobody" {
+  play = Play { ..guard_then_queen("5:00 left"), fixed: Map.of_pairs([(0, 1)]) }
+  expect not passes(play, [each(0..2), each(0..2)], [])
+}
+
 test "nobody plays two people at once" {
   play = guard_then_queen("0:59 left")
   expect passes(play, [0, 1], []) and not passes(play, [0, 0], [])

@@ -61,9 +61,11 @@ pub data Play {
   actors: List<Actor>,
   scenes: List<Text>,
   appearances: List<Appearance>,
-  margin: Seconds = 0,  // The company wants this much to spare in every gap.
+  margin: Seconds = 0,                       // The company wants this much to spare in every gap.
+  fixed: Map<CharacterId, ActorId> = Map(),  // These are the roles that cast lines give out.
 }
   where walks.size == sides.size,
+    every role, actor in fixed { role < characters.size and actor < actors.size },
     every i in 1..appearances.size { appearances[i - 1].entrance.at <= appearances[i].entrance.at },
     every appearance in appearances {
       appearance.character < characters.size
@@ -72,6 +74,12 @@ pub data Play {
         and appearance.entrance.side < sides.size
         and appearance.exit.side < sides.size
     }
+
+// A cast line keeps everyone else from a role, but doesn't make its own actor willing.
+pub fn Play.may_cast(self, role: CharacterId, actor: ActorId) -> Bool {
+  if @fixed.get(role) is some(named) and named != actor { return false }
+  @actors[actor].will_play(role)
+}
 
 pub fn Play.all_appearances(self) -> List<AppearanceId> {
   List.filled_by(@appearances.size, id => id)

@@ -3,14 +3,17 @@
 import ./plan { Call }
 import ./play { ActorId, Appearance, Play }
 
-// Each character belongs to exactly one actor, who is willing to play them.
+// Each character belongs to exactly one actor, who is willing to play them, and is the one that any
+// cast line names.
 pub spec fn is_fully_cast(play: Play, casting: [ActorId]) -> Bool {
-  casting.size == play.characters.size and every character, actor in casting {
-    actor < play.actors.size and match play.actors[actor].willing {
-      :only(wanted) => wanted.has(character)
-      :anyone_but(refused) => not refused.has(character)
+  casting.size == play.characters.size
+    and (every role, named in play.fixed { casting[role] == named })
+    and every character, actor in casting {
+      actor < play.actors.size and match play.actors[actor].willing {
+        :only(wanted) => wanted.has(character)
+        :anyone_but(refused) => not refused.has(character)
+      }
     }
-  }
 }
 
 // These are two appearances by one actor, and `from` is the earlier.
