@@ -18,7 +18,7 @@ test "no casting that works is more even than the one that's called best" {
     balanced = balance(play, 10_000_000) else continue
     expect balanced.is_best and model.works(play, balanced.casting)
 
-    working = model.willing_castings(play).filter(casting => model.works(play, casting))
+    working = model.allowed_castings(play).filter(casting => model.works(play, casting))
     expect model.unevenness(play, balanced.casting)
       == working.map(casting => model.unevenness(play, casting)).min()
   }

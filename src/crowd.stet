@@ -4,8 +4,8 @@ import graph { Network }
 import ./play { CharacterId }
 import ./puzzle { Puzzle }
 
-// Returns true if it finds roles that are all rivals, and can't each have a willing actor. It
-// doesn't look at every such crowd, so false says nothing.
+// Returns true if it finds roles that are all rivals, and can't each have an actor who may play
+// them. It doesn't look at every such crowd, so false says nothing.
 pub fn outnumbers_actors(puzzle: Puzzle) -> Bool {
   crowds = Set.of(List.filled_by(puzzle.appearances.size, position => crowd_at(puzzle, position)))
   crowds.any(crowd => not has_actor_for_each(puzzle, crowd))
@@ -28,8 +28,8 @@ fn has_actor_for_each(puzzle: Puzzle, crowd: [CharacterId]) -> Bool {
   actors = puzzle.play.actors
   var offers = List<(Int, Int)>()
   for member, role in crowd {
-    for id, actor in actors {
-      if actor.will_play(role) { offers.push((member, crowd.size + id)) }
+    for actor in 0..actors.size {
+      if puzzle.play.may_cast(role, actor) { offers.push((member, crowd.size + actor)) }
     }
   }
 

@@ -3,7 +3,7 @@ import ./dresser
 import ./effort { Effort }
 import ./gap { Gap }
 import ./plan { Casting }
-import ./play { Actor, ActorId, CharacterId }
+import ./play { ActorId, CharacterId }
 import ./puzzle { Puzzle }
 import ./timing { Pinch }
 
@@ -12,33 +12,33 @@ pub type Draft {
   pub readonly stage_times: List<Int>,  // There's one for each character.
   pub readonly loads: List<Int>,        // This is each actor's stage time so far.
   actor_of: List<ActorId?>,
-  // For each character and actor, how many things stand in the way: being unwilling, and each rival
-  // that the actor already has.
+  // For each character and actor, how many things stand in the way: not being allowed the role, and
+  // each rival that the actor already has.
   objections: List<List<Int>>,
-  // For each actor, the nearest one before who is willing to play just the same roles.
+  // For each actor, the nearest one before who is allowed just the same roles.
   twins: List<ActorId?>,
 }
 
-pub fn Draft.new(puzzle: Puzzle) -> Draft { Draft.for_actors(puzzle, puzzle.play.actors) }
-
-// Starts a draft as if every actor would play anyone.
-pub fn Draft.all_willing(puzzle: Puzzle) -> Draft {
-  actors = puzzle.play.actors.map(actor => Actor { ..actor, willing: :anyone_but([]) })
-  Draft.for_actors(puzzle, actors)
+pub fn Draft.new(puzzle: Puzzle) -> Draft {
+  Draft.allowing(puzzle, (role, actor) => puzzle.play.may_cast(role, actor))
 }
 
-fn Draft.for_actors(puzzle: Puzzle, actors: [Actor]) -> Draft {
+// Starts a draft as if every actor would play anyone, and no role were fixed.
+pub fn Draft.all_willing(puzzle: Puzzle) -> Draft { Draft.allowing(puzzle, (_, _) => true) }
+
+fn Draft.allowing(puzzle: Puzzle, is_allowed: fn(CharacterId, ActorId) -> Bool) -> Draft {
   from puzzle
 
   play = puzzle.play
-  offers = actors.map(actor => puzzle.roles.filter(role => actor.will_play(role)))
+  actors = List.filled_by(play.actors.size, actor => ActorId(actor))
+  offers = actors.map(actor => puzzle.roles.filter(role => is_allowed(role, actor)))
   Draft {
     puzzle,
     stage_times: play.stage_times(),
     loads: List.filled(actors.size, 0),
     actor_of: List.filled(play.characters.size, none),
     objections: List.filled_by(play.characters.size, role => {
-      actors.map(actor => Int(not actor.will_play(role) or puzzle.rivals[role].has(role)))
+      actors.map(actor => Int(not is_allowed(role, actor) or puzzle.rivals[role].has(role)))
     }),
     twins: List.filled_by(offers.size, actor => {
       offers[..actor].find_last_where(offer => offer == offers[actor])

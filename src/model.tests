@@ -89,13 +89,29 @@ fn cautious_play(seed: Int) -> Play {
   Play { ..play, margin: if rng.chance(0.8) { rng.between(1, 6) } else { rng.between(7, 30) } }
 }
 
-pub type Company = small | choosy | cautious
+// Makes a play of any of those kinds, with cast lines. They may clash, and a few name an actor who
+// is unwilling.
+fn rehearsed_play(seed: Int) -> Play {
+  var rng = random.new(seed)
+  kinds: List<Company> = [:small, :choosy, :cautious]
+  play = kinds[rng.below(3)].play(rng.below(1 << 32))
+  var fixed = Map<Size, Size>()
+  for _ in 0..rng.between(1, 5) {
+    (role, actor) = (rng.below(play.characters.size), rng.below(play.actors.size))
+    if is_willing(play.actors[actor], role) or rng.chance(0.05) { fixed[role] = actor }
+  }
+
+  Play { ..play, fixed }
+}
+
+pub type Company = small | choosy | cautious | rehearsed
 
 pub fn Company.play(self, seed: Int) -> Play {
   match self {
     :small => small_play(seed)
     :choosy => choosy_play(seed)
     :cautious => cautious_play(seed)
+    :rehearsed => rehearsed_play(seed)
   }
 }
 
@@ -104,6 +120,12 @@ pub fn is_willing(actor: Actor, character: Size) -> Bool {
     :only(wanted) => wanted.has(character)
     :anyone_but(refused) => not refused.has(character)
   }
+}
+
+// The actor is willing, and no cast line gives the role to another.
+pub fn may_play(play: Play, actor: Size, character: Size) -> Bool {
+  is_willing(play.actors[actor], character)
+    and play.fixed.all((role, named) => role != character or named == actor)
 }
 
 // Returns every casting that gives each role to an actor who is allowed it, after those before it.
@@ -125,14 +147,14 @@ fn castings_where(play: Play, is_allowed: fn([Size], Size) -> Bool) -> List<List
 
 pub fn every_casting(play: Play) -> List<List<Size>> { castings_where(play, (_, _) => true) }
 
-pub fn willing_castings(play: Play) -> List<List<Size>> {
-  castings_where(play, (so_far, actor) => is_willing(play.actors[actor], so_far.size))
+pub fn allowed_castings(play: Play) -> List<List<Size>> {
+  castings_where(play, (so_far, actor) => may_play(play, actor, so_far.size))
 }
 
 pub fn works(play: Play, casting: [Size]) -> Bool { works_where(play, casting, _ => true) }
 
 pub fn can_be_cast(play: Play) -> Bool {
-  willing_castings(play).any(casting => works(play, casting))
+  allowed_castings(play).any(casting => works(play, casting))
 }
 
 // Hires are all alike, so this only takes one on once the one before has a role.
@@ -141,7 +163,7 @@ fn can_be_cast_with(play: Play, hires: Size) -> Bool {
   larger = Play { ..play, actors: play.actors + List.filled(hires, hire) }
   castings = castings_where(larger, (so_far, actor) => {
     is_next_in_line = actor <= play.actors.size or so_far.has(actor - 1)
-    is_next_in_line and is_willing(larger.actors[actor], so_far.size)
+    is_next_in_line and may_play(larger, actor, so_far.size)
   })
 
   castings.any(casting => works(larger, casting))
@@ -149,8 +171,13 @@ fn can_be_cast_with(play: Play, hires: Size) -> Bool {
 
 // Returns none if no number of hires is enough.
 pub fn fewest_hires(play: Play) -> Size? {
-  // The hires will play anyone, so the company's own actors add nothing to one for each role.
-  if not can_be_cast_with(Play { ..play, actors: [] }, play.characters.size) { return none }
+  // The hires will play anyone, so an actor with no fixed role adds nothing to one for each role.
+  var actors = copy play.actors
+  for id in 0..actors.size {
+    if not play.fixed.values().has(id) { actors[id].willing = :only([]) }
+  }
+
+  if not can_be_cast_with(Play { ..play, actors }, play.characters.size) { return none }
 
   var hires: Size = 0
   while not can_be_cast_with(play, hires) { hires += 1 }
@@ -159,7 +186,7 @@ pub fn fewest_hires(play: Play) -> Size? {
 
 // Tries every second from 0:00 to `most`, and returns none if the play can't be cast with any.
 pub fn widest_margin(play: Play, most: Seconds) -> Seconds? {
-  castings = willing_castings(play).filter(casting => works(Play { ..play, margin: 0 }, casting))
+  castings = allowed_castings(play).filter(casting => works(Play { ..play, margin: 0 }, casting))
   for margin in reverse 0..=most {
     trial = Play { ..play, margin }
     if castings.any(casting => works(trial, casting)) { return margin }
@@ -173,8 +200,14 @@ pub fn excerpt(play: Play, ids: [Size]) -> Play {
   kept = ids.map(id => play.appearances[id])
   roles = Set.of(kept.map(each => each.character)).keys()
   renumbered = List.filled_by(roles.size, role => Size(role))
+  var fixed = Map<Size, Size>()
+  for id, role in roles {
+    if play.fixed.get(role) is some(actor) { fixed[id] = actor }
+  }
+
   Play {
     ..play,
+    fixed,
     characters: roles.map(role => play.characters[role]),
     actors: play.actors.map(actor => {
       Actor { ..actor, willing: :only(renumbered.filter(role => is_willing(actor, roles[role]))) }
@@ -189,10 +222,10 @@ pub fn excerpt(play: Play, ids: [Size]) -> Play {
 // of those to another, an actor's other changes only have to be possible with a dresser on hand.
 pub fn works_where(play: Play, casting: [Size], counts: fn(Appearance) -> Bool) -> Bool {
   var too_quick = List<(Appearance, Appearance)>()
-  for id, actor in play.actors {
+  for id in 0..play.actors.size {
     track = play.appearances.filter(appearance => casting[appearance.character] == id)
     for i, after in track {
-      if counts(after) and not is_willing(actor, after.character) { return false }
+      if counts(after) and not may_play(play, id, after.character) { return false }
       before = track[..i].last() else continue
       if not (counts(before) and counts(after)) {
         is_on_the_way = track[..i].any(counts) and track[i..].any(counts)
@@ -256,7 +289,7 @@ fn dresser_manages(play: Play, changes: [(Appearance, Appearance)], free: Cue?) 
 
 pub fn is_most_even(play: Play, casting: [Size]) -> Bool {
   own = unevenness(play, casting)
-  not willing_castings(play).any(other => unevenness(play, other) < own and works(play, other))
+  not allowed_castings(play).any(other => unevenness(play, other) < own and works(play, other))
 }
 
 // Adds up the squared difference in stage time between each two actors.

@@ -1,7 +1,10 @@
 // Reads a play file, whose format is in README.md.
 import unicode
 import ./clock { Seconds }
-import ./play { Actor, Appearance, Costume, CostumeId, Cue, Pace, Play, SideId, Walks, Willing }
+import ./play {
+  Actor, ActorId, Appearance, CharacterId, Costume, CostumeId, Cue, Pace, Play, SideId, Walks,
+  Willing,
+}
 
 // A mistake in the file. It has no line if it's something that the whole file lacks.
 pub data Mistake { line: Int?, message: Text }
@@ -41,6 +44,7 @@ type Parser {
   actors: List<Actor> = [],
   appearances: List<Appearance> = [],
   margin: Seconds? = none,
+  fixed: Map<CharacterId, ActorId> = Map(),
 }
 
 pub fn parse(text: Str) -> Play {
@@ -79,9 +83,10 @@ fn Parser.read_line(edit self, line: Str) {
     "costume" => @read_costume(rest)
     "character" => @read_character(rest)
     "actor" => @read_actor(rest)
+    "cast" => @read_cast(rest)
     "scene" => @scenes.declare(rest)
     else => fail Invalid {
-      message: "expected sides, walk, margin, costume, character, actor, scene "
+      message: "expected sides, walk, margin, costume, character, actor, cast, scene "
         + "or an indented appearance",
     }
   }
@@ -165,6 +170,29 @@ fn Parser.read_actor(edit self, text: Str) {
   (name, some(roles)) = text.cut(':') else fail expected("actor Anke: Guard, Thief")
   willing = @read_willing(roles.trim())
   @actors.push(Actor { name: @actor_names.declare(name), willing })
+}
+
+fn Parser.read_cast(edit self, text: Str) {
+  example = "cast Bo: Thief, Queen"
+  (before, after) = text.cut(':')
+  name = unicode.trim(before)
+  roles = after else ""
+  if name.is_empty() { fail expected(example) }
+  if roles.is_empty() {
+    fail Invalid { message: "\"{name}\" needs a role to be cast in, as in: {example}" }
+  }
+
+  actor = @actor_names.find(name)
+  for role_name in roles.split(',') {
+    role = @characters.find(role_name)
+    if @fixed.get(role) is some(earlier) {
+      fail Invalid {
+        message: "{@actors[earlier].name} is already cast as {@characters.spellings[role]}",
+      }
+    }
+
+    @fixed[role] = actor
+  }
 }
 
 fn Parser.read_appearance(edit self, text: Str) {
@@ -259,5 +287,6 @@ fn Parser.finish(self) -> Play {
     scenes: @scenes.spellings,
     appearances: @appearances.sorted_by(appearance => appearance.entrance.at),
     margin: @margin else 0,
+    fixed: @fixed,
   }
 }

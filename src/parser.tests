@@ -87,6 +87,10 @@ fn file_for(play: Play) -> Text {
     text += "actor {actor.name}: {willing_text(play, actor.willing)}\n"
   }
 
+  for role, actor in play.fixed {
+    text += "cast {play.actors[actor].name}: {play.characters[role]}\n"
+  }
+
   for scene, name in play.scenes {
     text += "scene {name}\n"
     for each in play.appearances.filter(appearance => appearance.scene == scene) {
@@ -170,6 +174,46 @@ test "a margin that isn't a time is refused by name" {
   )
 }
 
+test "a cast line may go anywhere below its names, even in the middle of a scene" {
+  lines = sample.lines().map(line => "{line}")
+  at = each(0..=lines.size)
+  text =
+    (lines[..at] + ["cast  BO : jürgen the thief ,GUARD  # since March"] + lines[at..]).join("\n")
+  if at < 8 {
+    expect parse(text) fails Mistake {
+      line: at + 1,
+      message: `no actor called "BO" is declared above`,
+    }
+  } else {
+    expect parse(text) == Play { ..parse(sample), fixed: Map.of_pairs([(0, 1), (1, 1)]) }
+  }
+}
+
+test "a wrong cast line is refused with its line, and the name if there is one" {
+  example = "cast Bo: Thief, Queen"
+  expect_refusal(each("cast", "cast :", "cast : Guard"), "expected something like: {example}")
+  expect_refusal(
+    each("cast Cem", "cast Cem:", "cast Cem: \u{a0} # Guard"),
+    "\"Cem\" needs a role to be cast in, as in: {example}",
+  )
+  expect_refusal("cast Hire 1: Guard", `no actor called "Hire 1" is declared above`)
+  expect_refusal("cast Bo: anyone", `no character called "anyone" is declared above`)
+  expect_refusal("cast Bo: Guard,", `no character called "" is declared above`)
+  expect_refusal(
+    "cast Bo: Cook\ncharacter Cook: uniform",
+    `no character called "Cook" is declared above`,
+  )
+}
+
+test "a role that's fixed twice is refused, even to the same actor" {
+  message = "Bo is already cast as Guard"
+  expect_refusal("cast Bo: Guard, guard", message)
+  expect parse("{sample}\ncast Bo: Guard\ncast {each("Anke", "Bo")}: GUARD") fails Mistake {
+    line: 15,
+    message,
+  }
+}
+
 test "a character can't be taken for the word anyone, in any case" {
   expect_refusal(
     "character {each("anyone", "Anyone", "ANYONE but Guard")}: uniform",
@@ -184,7 +228,7 @@ test "a wrong appearance is refused with its line" {
   expect_refusal("  Guard: 5:00 to 6:00", "expected something like: Guard: 1:00 left to 4:30 right")
   expect_refusal(
     "Guard: 5:00 left to 6:00 left",
-    "expected sides, walk, margin, costume, character, actor, scene or an indented appearance",
+    "expected sides, walk, margin, costume, character, actor, cast, scene or an indented appearance",
   )
   expect parse("  Guard: 5:00 left to 6:00 left") fails Mistake { line: 1, .. }
 }

@@ -18,7 +18,7 @@ fn efforts() -> List<Int> { List.filled_by(20, n => 20 * n * n * n) + [plenty] }
 test "whenever the effort runs out, a play that can be cast gets a true plan or no verdict" {
   company = each(Company.all)
   var undecided = 0, left_uneven = 0
-  for seed in 0..150 {
+  for seed in 0..250 {
     play = company.play(seed)
     if not model.can_be_cast(play) { continue }
 
