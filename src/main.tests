@@ -216,7 +216,8 @@ test "roles that wait on the same few actors are named together" with scenarios 
   })
 }
 
-// The rest of this file is about the margin. These plays have the stage and wardrobe of gate.play.
+// The rest of this file is about the margin, and then cast lines. These plays have the stage and
+// wardrobe of gate.play.
 fn run_at_gate(lines: Str, options: Str = "") -> CommandResult {
   stage = gate.utf8_lossy().cut_text("character Guard").0
   run_command("{options} -", input: "{stage}{lines}")
@@ -550,5 +551,171 @@ test "the most margin changes nothing for a play that can't be cast at all" with
     rushed = "margin 0:20\n" + gate.utf8_lossy().replace("5:10", "5:04")
     expect run_command("--margin most -", input: rushed)
       == CommandResult { exit_code: 1, stdout: rushed_report.utf8_lossy() }
+  })
+}
+
+// Returns a play with `early` above its scenes, from line 13, and `late` below them.
+fn ball(early: Str, late: Str = "") -> Text {
+  """
+    character Guard: coat
+    character Thief: coat
+    character Queen: gown
+    character Cook: coat
+    actor Anke: anyone
+    actor Bo: anyone
+    {early}
+    scene The gate
+      Guard: 0:00 left to 6:00 left
+      Thief: 1:00 right to 4:00 right
+    scene The ball
+      Queen: 10:00 right to 15:00 right
+      Cook: 11:00 left to 13:00 left
+    {late}
+    """
+}
+
+test "a fixed role is marked in the cast table alone, and its actor is dealt others"
+    with scenarios {
+  with_tool(() => {
+    expect run_at_gate(ball("cast Bo: Guard")) == printed(0, """
+      == The cast ==
+      Actor  On stage  Roles
+      Anke       8:00  Thief, Queen
+      Bo         8:00  Guard*, Cook
+      * Fixed by a cast line.
+
+      No casting that works shares the stage time more evenly.
+
+      == Anke ==
+      Enter  From    Exit  To     As     In    Scene
+       1:00  right   4:00  right  Thief  coat  The gate
+               > change (1:50), 4:10 to spare
+      10:00  right  15:00  right  Queen  gown  The ball
+
+      == Bo ==
+      Enter  From   Exit  To    As     In    Scene
+       0:00  left   6:00  left  Guard  coat  The gate
+               > 5:00 to spare
+      11:00  left  13:00  left  Cook   coat  The ball
+
+      == The dresser ==
+      Nobody needs help tonight.
+      """)
+  })
+}
+
+test "an actor's cast lines add up, though another casting would be more even" with scenarios {
+  with_tool(() => {
+    play = ball("cast anke: QUEEN", "cast Anke: Guard  # since March")
+    expect run_at_gate(play) == printed(0, """
+      == The cast ==
+      Actor  On stage  Roles
+      Anke      11:00  Guard*, Queen*
+      Bo         5:00  Thief, Cook
+      * Fixed by a cast line.
+
+      No casting that works shares the stage time more evenly.
+
+      == Anke ==
+      Enter  From    Exit  To     As     In    Scene
+       0:00  left    6:00  left   Guard  coat  The gate
+               > change (1:50), walk to right (0:30), 1:40 to spare
+      10:00  right  15:00  right  Queen  gown  The ball
+
+      == Bo ==
+      Enter  From    Exit  To     As     In    Scene
+       1:00  right   4:00  right  Thief  coat  The gate
+               > walk to left (0:30), 6:30 to spare
+      11:00  left   13:00  left   Cook   coat  The ball
+
+      == The dresser ==
+      Nobody needs help tonight.
+      """)
+  })
+}
+
+test "a hire only gets what isn't fixed" with scenarios {
+  with_tool(() => {
+    play = ball("cast Bo: Guard, Queen\ncast Anke: Thief")
+    expect run_at_gate(play, "--hire 1") == printed(0, """
+      == The cast ==
+      Actor   On stage  Roles
+      Anke        3:00  Thief*
+      Bo         11:00  Guard*, Queen*
+      Hire 1      2:00  Cook
+      * Fixed by a cast line.
+
+      No casting that works shares the stage time more evenly.
+
+      == Anke ==
+      Enter  From   Exit  To     As     In    Scene
+       1:00  right  4:00  right  Thief  coat  The gate
+
+      == Bo ==
+      Enter  From    Exit  To     As     In    Scene
+       0:00  left    6:00  left   Guard  coat  The gate
+               > change (1:50), walk to right (0:30), 1:40 to spare
+      10:00  right  15:00  right  Queen  gown  The ball
+
+      == Hire 1 ==
+      Enter  From   Exit  To    As    In    Scene
+      11:00  left  13:00  left  Cook  coat  The ball
+
+      == The dresser ==
+      Nobody needs help tonight.
+      """)
+  })
+}
+
+test "the most margin is the widest that keeps the cast lines" with scenarios {
+  with_tool(() => {
+    play = """
+      character Guard: coat
+      character Thief: coat
+      character Queen: gown
+      actor Anke: anyone
+      actor Bo: anyone
+      cast Anke: Guard, Queen
+      scene The gate
+        Guard: 0:00 left to 4:00 left
+        Thief: 1:00 right to 4:00 right
+      scene The ball
+        Queen: 5:20 right to 9:00 right
+      """
+    expect run_at_gate(play, "--margin most") == printed(0, """
+      == The cast ==
+      Actor  On stage  Roles
+      Anke       7:40  Guard*, Queen*
+      Bo         3:00  Thief
+      * Fixed by a cast line.
+
+      No casting that works shares the stage time more evenly.
+
+      == The margin ==
+      The margin is 0:15, the widest that works.
+
+      == Anke ==
+      Enter  From   Exit  To     As     In    Scene
+       0:00  left   4:00  left   Guard  coat  The gate
+               > change WITH THE DRESSER at left (4:00 to 4:35), walk to right (0:30), 0:15 to spare
+       5:20  right  9:00  right  Queen  gown  The ball
+
+      == Bo ==
+      Enter  From   Exit  To     As     In    Scene
+       1:00  right  4:00  right  Thief  coat  The gate
+
+      == The dresser ==
+      From  Until  Side  Actor  Change        To spare  Alone
+      4:00   4:35  left  Anke   coat to gown      0:15  1:00 late
+      """)
+  })
+}
+
+test "a role that's fixed twice, or to a hire, ends with 2" with scenarios {
+  with_tool(() => {
+    expect run_at_gate(ball("cast Bo: Queen\ncast Bo: Guard, Queen"))
+      == refusal("line 14: Bo is already cast as Queen")
+    expect run_at_gate(ball("cast Hire 1: Queen"), "--hire 1")
+      == refusal(`line 13: no actor called "Hire 1" is declared above`)
   })
 }

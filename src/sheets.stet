@@ -30,12 +30,16 @@ fn cast_list(plan: Plan) -> Text {
   var rows: List<List<Text>> = [["Actor", "On stage", "Roles"]]
   for id, actor in play.actors {
     appearances = track(plan, id).map(each => play.appearances[each])
-    roles = Set.of(appearances.map(each => play.characters[each.character])).keys()
+    roles = Set.of(appearances.map(each => each.character)).keys().map(role => {
+      play.characters[role] + if play.fixed.has(role) { "*" } else { "" }
+    })
+
     stage_time = appearances.sum(each => each.exit.at - each.entrance.at)
     rows.push([actor.name, show(stage_time), roles.join(", ")])
   }
 
-  "== The cast ==\n{unicode.format_table(rows, [:left, :right])}"
+  footnote = if play.fixed.is_empty() { "" } else { "* Fixed by a cast line.\n" }
+  "== The cast ==\n{unicode.format_table(rows, [:left, :right])}{footnote}"
 }
 
 fn margin_sheet(plan: Plan, widest: Widest?) -> Text {

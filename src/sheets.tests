@@ -107,15 +107,16 @@ fn rehearse(play: Play, printed: Str) {
   check_margin(play, printed)
   var played = List<Text>(), meetings = List<Text>(), owners = Map<Text, Text>()
   var cast = List<Text>()
-  for actor in play.actors {
+  for id, actor in play.actors {
     lines = sheet(printed, actor.name)
     var on_stage = 0, roles = List<Text>()
     for at in 0..lines.size by 2 {
       row = cells(lines[at])
       played.push(row.join(" "))
       on_stage += seconds(row[2]) - seconds(row[0])
-      roles.push_unique(row[4])
-      expect model.is_willing(actor, play.characters.find(row[4]) else panic("a character"))
+      role = play.characters.find(row[4]) else panic("a character")
+      roles.push_unique(if play.fixed.has(role) { "{row[4]}*" } else { "{row[4]}" })
+      expect model.may_play(play, id, role)
       expect owners.get_or_insert(row[4], actor.name) == actor.name
       if at > 0 {
         follow_gap(play, lines[at - 2..=at], actor.name, edit meetings)
@@ -125,6 +126,7 @@ fn rehearse(play: Play, printed: Str) {
     cast.push("{actor.name} {show(on_stage)} {roles.join(", ")}".trim())
   }
 
+  if play.fixed.size > 0 { cast.push("* Fixed by a cast line.") }
   expect sheet(printed, "The cast").map(line => cells(line).join(" ")) == cast
 
   written = play.appearances.map(each => {
