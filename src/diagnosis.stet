@@ -5,7 +5,7 @@ import ./gap { Gap }
 import ./hiring { Remedy }
 import ./margins { Widest }
 import ./obstacles { Obstacle }
-import ./play { AppearanceId, Play }
+import ./play { ActorId, AppearanceId, CharacterId, Play }
 import ./sheets
 
 // `hired` is how many of the play's actors came from --hire.
@@ -48,7 +48,7 @@ fn explain(play: Play, obstacle: [AppearanceId]) -> Text {
   scenes = Set.of(obstacle.map(id => play.scenes[play.appearances[id].scene])).keys()
   paragraphs = [
     "== {scenes.join(" + ")} ==\n{sheets.appearance_table(play, obstacle)}",
-    crowds(play, obstacle) + offers(play, obstacle),
+    crowds(play, obstacle) + cast_lines(play, obstacle) + offers(play, obstacle),
     quick_changes(play, obstacle),
   ]
   paragraphs.filter(paragraph => not paragraph.is_empty()).join("\n")
@@ -80,10 +80,27 @@ fn crowds(play: Play, obstacle: [AppearanceId]) -> Text {
   lines
 }
 
-// Says who is willing, for the characters that not everyone would play.
+// Returns the obstacle's roles that are fixed to an actor, in the order of its table.
+fn fixed_roles(play: Play, obstacle: [AppearanceId], actor: ActorId) -> List<CharacterId> {
+  roles = obstacle.map(id => play.appearances[id].character)
+  Set.of(roles.filter(role => play.fixed.get(role) == actor)).keys()
+}
+
+fn cast_lines(play: Play, obstacle: [AppearanceId]) -> Text {
+  var lines = ""
+  for id, actor in play.actors {
+    names = fixed_roles(play, obstacle, id).map(role => play.characters[role])
+    if not names.is_empty() { lines += "{actor.name} is cast as {in_words(names)}.\n" }
+  }
+
+  lines
+}
+
+// Says who is willing, for the characters that aren't fixed and that not everyone would play.
 fn offers(play: Play, obstacle: [AppearanceId]) -> Text {
   var roles_by_willing = Map<List<Text>, List<Text>>()
   for role in Set.of(obstacle.map(id => play.appearances[id].character)) {
+    if play.fixed.has(role) { continue }
     willing = play.actors.filter(actor => actor.will_play(role)).map(actor => actor.name)
     roles_by_willing.get_or_insert(willing, []).push(play.characters[role])
   }

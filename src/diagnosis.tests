@@ -95,15 +95,29 @@ fn expected_crowds(play: Play, blamed: [Appearance]) -> List<Text> {
   lines
 }
 
+fn expected_cast_lines(play: Play, blamed: [Appearance]) -> List<Text> {
+  var lines = List<Text>()
+  for id, actor in play.actors {
+    own = blamed.filter(
+      each => play.fixed.any((role, named) => role == each.character and named == id)
+    )
+    roles = listed(without_repeats(own.map(each => play.characters[each.character])))
+    if roles != "" { lines.push("{actor.name} is cast as {roles}.") }
+  }
+
+  lines
+}
+
 fn willing_names(play: Play, appearance: Appearance) -> List<Text> {
   play.actors.filter(actor => model.is_willing(actor, appearance.character)).map(each => each.name)
 }
 
 fn expected_offers(play: Play, blamed: [Appearance]) -> List<Text> {
   var lines = List<Text>()
-  for appearance in blamed {
+  open = blamed.filter(each => not play.fixed.has(each.character))
+  for appearance in open {
     willing = willing_names(play, appearance)
-    alike = blamed.filter(other => willing_names(play, other) == willing)
+    alike = open.filter(other => willing_names(play, other) == willing)
     roles = listed(without_repeats(alike.map(each => play.characters[each.character])))
     if willing.is_empty() {
       lines.push_unique("Nobody is willing to play {roles}.")
@@ -150,6 +164,7 @@ fn check_diagnosis(play: Play, blamed: [Obstacle]) -> Text {
   for obstacle in blamed {
     appearances = obstacle.map(id => play.appearances[id])
     expected += expected_table(play, appearances) + expected_crowds(play, appearances)
+    expected += expected_cast_lines(play, appearances)
     expected += expected_offers(play, appearances) + expected_changes(play, appearances)
   }
 
@@ -173,6 +188,8 @@ test "every figure and sentence of a diagnosis is true of the play, and none is 
   ] {
     expect printed.count(kind) > 10
   }
+
+  expect printed.count("is cast as") > 10 or company != :rehearsed
 }
 
 test "so it is when there was too little effort to pare the scenes down" {

@@ -719,3 +719,38 @@ test "a role that's fixed twice, or to a hire, ends with 2" with scenarios {
       == refusal(`line 13: no actor called "Hire 1" is declared above`)
   })
 }
+
+test "a refusal names the fixed roles that it shows, and no others" with scenarios {
+  with_tool(() => {
+    play = """
+      character Guard: coat
+      character Thief: coat
+      character Queen: gown
+      character Cook: coat
+      actor Anke: anyone
+      actor Bo: anyone but Queen
+      cast Bo: Cook, Thief
+      scene The gate
+        Guard: 0:00 left to 4:00 left
+        Thief: 1:00 right to 4:30 right
+        Queen: 2:00 right to 5:00 right
+      scene The kitchen
+        Cook: 10:00 left to 12:00 left
+      """
+    expect run_at_gate(play) == printed(1, """
+      The play can't be cast with 2 actors. These scenes are why.
+
+      == The gate ==
+      Enter  From   Exit  To     As     In    Scene
+       0:00  left   4:00  left   Guard  coat  The gate
+       1:00  right  4:30  right  Thief  coat  The gate
+       2:00  right  5:00  right  Queen  gown  The gate
+
+      At 2:00, 3 characters are on stage together: Guard, Thief and Queen.
+      Bo is cast as Thief.
+      Only Anke will play Queen.
+
+      You need 1 more actor. Run again with --hire 1 for the plan.
+      """)
+  })
+}
