@@ -20,7 +20,7 @@ pub fn write(
   margin = if play.margin > 0 { " and a margin of {show(play.margin)}" } else { "" }
   var report = "The play can't be cast with {company}{margin}. These scenes are why.\n"
   for obstacle in obstacles { report += "\n{explain(play, obstacle)}" }
-  report += "\n{advice(remedy, hired)}\n"
+  report += "\n{advice(play, obstacles, remedy, hired)}\n"
   if narrower is some(widest) {
     report += "Or run with --margin {sheets.widest_margin(widest)}\n"
   }
@@ -28,18 +28,48 @@ pub fn write(
   report
 }
 
-fn advice(remedy: Remedy, hired: Size) -> Text {
+fn advice(play: Play, obstacles: [Obstacle], remedy: Remedy, hired: Size) -> Text {
   match remedy {
     :hire(count) =>
       "You need {more_actors(count)}. Run again with --hire {hired + count} for the plan."
     :hire_at_most(count) =>
       "You need at most {more_actors(count)}. Run again with --hire {hired + count} for the plan,\n"
         + "or with a larger --effort to see whether fewer would do."
+    :restage if obstacles.any(obstacle => may_be_miscast(play, obstacle)) => unwilling_actors(
+      play, obstacles,
+    )
+      + "No number of actors would help, since these are fixed roles, or characters' own changes and walks.\n"
+      + "Change the cast lines or the timings, and run again to check the rest of the play."
     :restage =>
       "No number of actors would help, since these are characters' own changes and walks.\n"
         + "Give them more time or quicker costumes, and run again to check the rest of the play."
     :unknown => "It isn't known yet whether more actors would help. Try a larger --effort."
   }
+}
+
+// Returns false if the cast lines would let each of these characters have a willing actor to
+// themselves.
+fn may_be_miscast(play: Play, obstacle: [AppearanceId]) -> Bool {
+  for id, actor in play.actors {
+    roles = fixed_roles(play, obstacle, id)
+    if roles.size > 1 or roles.any(role => not actor.will_play(role)) { return true }
+  }
+
+  false
+}
+
+// The sections don't say who will play a fixed role, so nothing else would show this.
+fn unwilling_actors(play: Play, obstacles: [Obstacle]) -> Text {
+  blamed = obstacles.flat_map(obstacle => obstacle)
+  var lines = ""
+  for id, actor in play.actors {
+    for role in fixed_roles(play, blamed, id) {
+      if actor.will_play(role) { continue }
+      lines += "{actor.name} isn't willing to play {play.characters[role]}.\n"
+    }
+  }
+
+  lines
 }
 
 fn more_actors(count: Size) -> Text { count.with_noun("more actor", "more actors") }

@@ -1,7 +1,8 @@
 import random
 import ./model { Company }
 import ./obstacles
-import ./play { Appearance }
+import ./planner
+import ./play { Actor, Appearance }
 import ./samples
 import ./timing { Timing }
 
@@ -35,6 +36,30 @@ test "a narrower margin comes last, and is no surer than the search was" {
     == advice_for(remedy) + "Or run with --margin 0:00, the widest that works.\n"
   expect advice_for(remedy, Widest { margin: 5, is_certain: false })
     == advice_for(remedy) + "Or run with --margin 0:05. A larger --effort might widen it.\n"
+}
+
+fn fails_with_an_actor_each(play: Play) -> Bool {
+  actors = play.characters.map(name => Actor { name, willing: :anyone_but([]) })
+  casting = List.filled_by(actors.size, role => Size(role))
+  not model.works(Play { ..play, fixed: Map(), actors }, casting)
+}
+
+test "own changes and walks only get all the blame if an actor for each character would fail too" {
+  var own = 0, miscast = 0
+  for seed in 0..1000 {
+    play = Company.rehearsed.play(seed)
+    :impossible(blamed, :restage, _) = planner.decide(play, 1_000_000) else continue
+    printed = write(play, blamed, :restage, none, 0)
+    if printed.contains("since these are characters' own") {
+      expect blamed.all(obstacle => fails_with_an_actor_each(model.excerpt(play, obstacle)))
+      own += 1
+    } else {
+      expect printed.contains(" is cast as ")
+      miscast += 1
+    }
+  }
+
+  expect own > 20 and miscast > 20
 }
 
 // The rest of this file works out each line of a diagnosis afresh, from the play alone.

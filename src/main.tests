@@ -754,3 +754,61 @@ test "a refusal names the fixed roles that it shows, and no others" with scenari
       """)
   })
 }
+
+test "cast lines that clash are refused, and no hire is advised" with scenarios {
+  with_tool(() => {
+    expect run_at_gate(ball("cast Bo: Cook, Thief, Guard\ncast Anke: Queen")) == printed(1, """
+      The play can't be cast with 2 actors. These scenes are why.
+
+      == The gate ==
+      Enter  From   Exit  To     As     In    Scene
+       0:00  left   6:00  left   Guard  coat  The gate
+       1:00  right  4:00  right  Thief  coat  The gate
+
+      At 1:00, 2 characters are on stage together: Guard and Thief.
+      Bo is cast as Guard and Thief.
+
+      No number of actors would help, since these are fixed roles, or characters' own changes and walks.
+      Change the cast lines or the timings, and run again to check the rest of the play.
+      """)
+  })
+}
+
+test "a cast line doesn't make its actor willing, with or without a hire" with scenarios {
+  (options, company) = each(("", 2), ("--margin most", 2), ("--hire 1", 3))
+  with_tool(() => {
+    play = ball("cast Bo: Queen").replace("Bo: anyone", "Bo: anyone but Queen")
+    expect run_at_gate(play, options) == printed(1, """
+      The play can't be cast with {company} actors. These scenes are why.
+
+      == The ball ==
+      Enter  From    Exit  To     As     In    Scene
+      10:00  right  15:00  right  Queen  gown  The ball
+
+      Bo is cast as Queen.
+
+      Bo isn't willing to play Queen.
+      No number of actors would help, since these are fixed roles, or characters' own changes and walks.
+      Change the cast lines or the timings, and run again to check the rest of the play.
+      """)
+  })
+}
+
+test "a cast line isn't blamed for its character's own return" with scenarios {
+  with_tool(() => {
+    ran = run_at_gate(ball("cast Bo: Cook, Guard", "  Cook: 13:29 right to 14:00 right"))
+    expect ran.exit_code == 1 and ran.stdout.contains("\nBo is cast as Cook.\n")
+    expect ran.stdout.contains("would help, since these are characters' own changes and walks.\n")
+  })
+}
+
+test "a margin that the cast lines can't keep gets the offer of one that they can" with scenarios {
+  with_tool(() => {
+    expect run_at_gate(ball("cast Anke: Guard, Queen"), "--margin 3:00").stdout.ends_with("""
+      No number of actors would help, since these are fixed roles, or characters' own changes and walks.
+      Change the cast lines or the timings, and run again to check the rest of the play.
+      Or run with --margin 2:55, the widest that works.
+
+      """)
+  })
+}
