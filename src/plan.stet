@@ -17,6 +17,14 @@ pub type Plan {
   claim rules.is_fully_cast(@play, @casting)
   claim rules.covers_every_gap(@play, @casting, @calls)
   claim rules.is_dressers_round(@play, @casting, @calls)
+  // Nobody goes on in a role that another has rehearsed.
+  claim every appearance in @play.appearances {
+    if @play.fixed.get(appearance.character) is some(named) {
+      @casting[appearance.character] == named
+    }
+  }
+  // No cast line puts an actor in a role against their wishes.
+  claim every role, named in @play.fixed { @play.actors[named].will_play(role) }
   // Nobody is on stage as two people at once.
   claim every i, first in @play.appearances {
     every j, second in @play.appearances {
