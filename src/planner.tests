@@ -180,6 +180,17 @@ test "a play for six actors and thirty-one characters that has a plan gets one" 
   }
 }
 
+test "so it does with any number of that plan's roles fixed" {
+  for seed in 0..100 {
+    var rng = random.new(seed)
+    known = planted.plan(seed)
+    roles = rng.sample(List.filled_by(known.casting.size, role => Size(role)), 1 + seed % 31)
+    play = Play { ..known.play, fixed: Map.of(roles, role => (role, known.casting[role])) }
+    :cast(plan, _, _) = decide(play, 3_000_000) else panic("it has a plan")
+    expect roles.all(role => plan.casting[role] == known.casting[role])
+  }
+}
+
 test "if some of those six drop out, no more hires are demanded than have left" {
   left = each(1..=2)
   var demanded = 0
@@ -202,4 +213,18 @@ const ringbahn: [u8] = embed "../examples/ringbahn.play"
 test "Ringbahn can have 0:45" {
   verdict = decide_with_most_margin(parser.parse(ringbahn.utf8_lossy()), 10_000_000)
   expect verdict is :cast(_, _, widest) and widest == Widest { margin: 45, is_certain: true }
+}
+
+test "Ringbahn keeps the casting that was rehearsed when the Pilot leaves ten seconds sooner" {
+  script = ringbahn.utf8_lossy()
+  :cast(rehearsed, _, _) = decide(parser.parse(script), 10_000_000) else panic("it can be cast")
+  var revised = script.replace("house to 28:10", "house to 28:00")
+  expect revised != script
+  for role, actor in rehearsed.casting {
+    revised += "cast {rehearsed.play.actors[actor].name}: {rehearsed.play.characters[role]}\n"
+  }
+
+  :cast(plan, is_most_even, _) =
+    decide(parser.parse(revised), 10_000_000) else panic("it still works")
+  expect plan.casting == rehearsed.casting and is_most_even
 }

@@ -43,6 +43,18 @@ expect_count 1 '^This is the most even casting found'
 expect_exit 0 epic.play --margin most
 expect_count 1 '^The margin is 1:00.$'
 
+# Every role is fixed, so there's only one casting.
+awk 'BEGIN { for (c = 0; c < 300; c++) print "cast A" (c + 1) % 20 ": C" c }' | cat epic.play - > fixed.play
+expect_exit 0 fixed.play
+expect_count 1 '^A1  .*  C0\*, C20\*, .*, C280\*$'
+expect_count 1 '^No casting that works'
+
+# These two are on stage together in six scenes.
+echo 'cast A1: C298, C299' | cat epic.play - > clash.play
+expect_exit 1 clash.play
+expect_count 6 '^A1 is cast as C298 and C299.$'
+expect_count 1 '^No number of actors would help, since these are fixed roles'
+
 epic 8 > short.play
 expect_exit 1 short.play
 expect_count 200 '^== Scene '
