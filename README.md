@@ -44,6 +44,7 @@ This is examples/gate.play.
 - A change takes the old costume's `off` plus the new one's `on`, and no time if the costume is the same. Leave out `with dresser` if help makes no difference.
 - A `character` has a usual costume, which `, in gown` replaces for one appearance.
 - An `actor` is willing to play a list of characters, `anyone`, or `anyone but` a list.
+- A line such as `cast Bo: Thief, Queen` fixes those roles to that actor. See "Keeping rehearsed roles" below.
 - One line such as `margin 0:20` may go anywhere. See "Leaving a margin" below.
 - Only appearances are indented. Declare a name before you use it. Names may have spaces, and their case doesn't matter. `#` begins a comment.
 
@@ -116,9 +117,23 @@ If the margin can't be kept, the scenes, the hires and the "short" column are fo
 
 Where a search gave up on a second more, both say "A larger --effort might widen it" in place of "the widest".
 
+## Keeping rehearsed roles
+A small change to the script can deal most of the roles afresh. To keep those that are learned, add `cast` lines anywhere below the names that they use. An actor may have several, and may still be dealt other roles. A role can only be fixed once, and not to someone from `--hire`.
+
+    $ (cat examples/gate.play; echo 'cast Bo: Thief') | tmp/doubling -
+    == The cast ==
+    Actor  On stage  Roles
+    Anke       7:50  Guard, Queen
+    Bo         7:30  Thief*
+    * Fixed by a cast line.
+    ...
+
+Stage time, margins and hires are all worked out among the castings that keep the cast lines. If there's none, the play is refused, and a section that shows fixed roles says whose they are, as in "Bo is cast as Thief." A cast line doesn't make an actor willing, so the `actor` line has to allow the role too.
+
 ## How sure it is
 **Checked on every run, by a check that's proved.** The search only proposes a plan. The check is proved to accept just the plans that keep these rules (src/plan.stet and src/rules.stet), and the program stops rather than print any other. The proof starts from the play as it was read, and stops at the plan, before it's printed.
 - Each character belongs to exactly one actor, who is willing to play them.
+- A fixed role is played by the actor who is named for it.
 - Nobody is on stage as two people at once, or due with the dresser while on stage.
 - Every gap covers the costume change, the backstage walk and any wait for the dresser, and then has what it's owed, to the second.
 - The dresser helps one person at a time, and has time to walk to the next.
@@ -139,9 +154,9 @@ Where a search gave up on a second more, both say "A larger --effort might widen
 The compiler keeps the clock and the system's random numbers out of the planning, so an answer can be repeated.
 
 **Only tested.**
-- That a casting is found if there is one, that the blamed scenes can't be cast, that the number of hires is the least, that a margin called the widest is so, and that a casting called the most even is so. These are compared with trying every casting, on hundreds or thousands of plays with up to six actors and eight characters, and again with the effort running out part way. If the number of hires, the margin or the evenness is left in doubt, the output says so.
+- That a casting is found if there is one, that the blamed scenes can't be cast, that the number of hires is the least, that a margin called the widest is so, and that a casting called the most even is so. These are compared with trying every casting, on hundreds or thousands of plays with up to six actors and eight characters, with and without cast lines, and again with the effort running out part way. If the number of hires, the margin or the evenness is left in doubt, the output says so.
 - That a run with the margin that was offered gets a plan with the same effort, on those same small plays.
-- At six actors and thirty-one characters, only that a play written around a known plan gets a plan, and that no more hires are demanded than actors have dropped out of it. On one hard play, that no fewer hires than advised would get a plan.
+- At six actors and thirty-one characters, only that a play written around a known plan gets a plan, even with some or all of that plan's roles fixed, and that no more hires are demanded than actors have dropped out of it. On one hard play, that no fewer hires than advised would get a plan.
 - That the dresser's round is found if there is one, against trying every order, and that free time goes to the tightest changes, with comfortable calls put off for them, against trying every second.
-- Reading the play file, by reading back generated plays, and that `--margin` replaces its margin.
+- Reading the play file, cast lines included, by reading back generated plays, and that `--margin` replaces its margin.
 - Printing. A test follows the sheets with a stopwatch, and another works out each line of a diagnosis afresh.
