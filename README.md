@@ -131,7 +131,7 @@ A small change to the script can deal most of the roles afresh. To keep those th
 Stage time, margins and hires are all worked out among the castings that keep the cast lines. If there's none, the play is refused, and a section that shows fixed roles says whose they are, as in "Bo is cast as Thief." A cast line doesn't make an actor willing, so the `actor` line has to allow the role too.
 
 ## How sure it is
-**Checked on every run, by a check that's proved.** The search only proposes a plan. The check is proved to accept just the plans that keep these rules (src/plan.stet and src/rules.stet), and the program stops rather than print any other. The proof starts from the play as it was read, and stops at the plan, before it's printed.
+**Checked on every run, by a check that's proved.** The search only proposes a plan. The check is proved to accept just the plans that keep these rules (src/plan.stet and src/rules.stet), and the program stops rather than print any other. Reading the play, with its cast lines and margin, and printing the plan are only tested.
 - Each character belongs to exactly one actor, who is willing to play them.
 - A fixed role is played by the actor who is named for it.
 - Nobody is on stage as two people at once, or due with the dresser while on stage.
@@ -139,17 +139,19 @@ Stage time, margins and hires are all worked out among the castings that keep th
 - The dresser helps one person at a time, and has time to walk to the next.
 - The dresser is only called for a real change of costume, and only once for each.
 
-**Proved: a search that gives up is never taken for a no.** These proofs take a finished search at its word. Setting each search up, its answer, and the way from there to the printed words are only tested.
+**Proved: what's concluded from a search.** A search finds a casting, rules them all out, or gives up. These proofs take its word for which it did.
 - A play is only refused once a search has ruled it out.
 - "You need N more" is only concluded if one search found a casting with N hires, and another ruled out one fewer. If the second gave up, the answer is "at most N", and every smaller number that isn't ruled out was tried.
-- "No number of actors would help" is only concluded if a search ruled out a hire for every character.
-- A margin is only offered, or chosen by `most`, if a search with the whole effort found a casting for it. It's only called the widest if a search ruled out a second more.
+- "No number of actors would help" is only concluded if a search ruled the play out even with a hire for every character.
+- A margin is only offered, or chosen by `most`, if a search found a casting for it at your `--effort`. It's only called the widest if a search ruled out a second more.
 - What gets the blame is a part of the play that a search ruled out, or else the whole play.
 
+It's only tested that a search is set up rightly, that it never says "ruled out" when it really gave up, and that the hires and scenes that are printed are the ones that were concluded. The reason given for why no hire would help isn't proved either.
+
 **Also proved.**
-- The dresser's evening is planned a rush at a time. Splitting it loses no change, and leaves time for any walk between one rush and the next.
+- The dresser's evening is planned one busy stretch at a time. Splitting it up loses no change, and leaves time to walk from one stretch to the next.
 - A plan that keeps a margin keeps every narrower one, so ruling out a second more rules out all that are wider.
-- The parser's test for shortcuts refuses just the walks that a detour beats. No play can hold such a walk, which is checked at run time.
+- A walk is refused as too slow if going round by a third side is quicker, and only then.
 
 The compiler keeps the clock and the system's random numbers out of the planning, so an answer can be repeated.
 
