@@ -73,6 +73,95 @@ test "a change with minutes to spare waits for one with none" with scenarios {
   })
 }
 
+test "an actor doesn't wait for a dresser who is free" with scenarios {
+  with_tool(() => {
+    play = """
+      sides left
+      costume coat: on 4:00 off 2:00, with dresser on 0:20 off 0:10
+      costume gown: on 4:00 off 2:00, with dresser on 0:20 off 0:10
+      character Guard: coat
+      character Thief: coat
+      actor Anke: Guard
+      actor Bo: Thief
+      scene The ball
+        Guard: 0:00 left to 1:00 left
+        Thief: 0:00 left to 5:00 left
+        Thief: 5:50 left to 9:00 left, in gown
+        Guard: 6:00 left to 9:00 left, in gown
+      """
+    expect run_command("-", input: play) == printed(0, """
+      == The cast ==
+      Actor  On stage  Roles
+      Anke       4:00  Guard
+      Bo         8:10  Thief
+
+      No casting that works shares the stage time more evenly.
+
+      == Anke ==
+      Enter  From  Exit  To    As     In    Scene
+       0:00  left  1:00  left  Guard  coat  The ball
+               > change WITH THE DRESSER at left (1:00 to 1:30), 4:30 to spare
+       6:00  left  9:00  left  Guard  gown  The ball
+
+      == Bo ==
+      Enter  From  Exit  To    As     In    Scene
+       0:00  left  5:00  left  Thief  coat  The ball
+               > change WITH THE DRESSER at left (5:00 to 5:30), 0:20 to spare
+       5:50  left  9:00  left  Thief  gown  The ball
+
+      == The dresser ==
+      From  Until  Side  Actor  Change        To spare  Alone
+      1:00   1:30  left  Anke   coat to gown      4:30  1:00 late
+      5:00   5:30  left  Bo     coat to gown      0:20  5:10 late
+      """)
+  })
+}
+
+test "nor for the dresser to cross, if walking first leaves more" with scenarios {
+  with_tool(() => {
+    play = """
+      sides left, right
+      walk left to right: 0:30
+      costume coat: on 4:00 off 2:00, with dresser on 0:20 off 0:10
+      costume gown: on 4:00 off 2:00, with dresser on 0:20 off 0:10
+      character Guard: coat
+      character Thief: coat
+      actor Anke: Guard
+      actor Bo: Thief
+      scene The ball
+        Guard: 0:00 left to 4:00 left
+        Thief: 0:00 right to 4:00 right
+        Thief: 4:50 right to 9:00 right, in gown
+        Guard: 6:00 right to 9:00 right, in gown
+      """
+    expect run_command("-", input: play) == printed(0, """
+      == The cast ==
+      Actor  On stage  Roles
+      Anke       7:00  Guard
+      Bo         8:10  Thief
+
+      No casting that works shares the stage time more evenly.
+
+      == Anke ==
+      Enter  From   Exit  To     As     In    Scene
+       0:00  left   4:00  left   Guard  coat  The ball
+               > walk to right (0:30), change WITH THE DRESSER at right (4:30 to 5:00), 1:00 to spare
+       6:00  right  9:00  right  Guard  gown  The ball
+
+      == Bo ==
+      Enter  From   Exit  To     As     In    Scene
+       0:00  right  4:00  right  Thief  coat  The ball
+               > change WITH THE DRESSER at right (4:00 to 4:30), 0:20 to spare
+       4:50  right  9:00  right  Thief  gown  The ball
+
+      == The dresser ==
+      From  Until  Side   Actor  Change        To spare  Alone
+      4:00   4:30  right  Bo     coat to gown      0:20  5:10 late
+      4:30   5:00  right  Anke   coat to gown      1:00  4:30 late
+      """)
+  })
+}
+
 test "an actor or a dresser with nothing to do is told so" with scenarios {
   with_tool(() => {
     ran = run_on_stage("""
