@@ -1,6 +1,7 @@
 // A slow and obvious reading of SPEC.md, which tries everything and calls none of the real code.
 import random { Rng }
 import ./clock { Seconds }
+import ./plan { Call }
 import ./play { Actor, Appearance, Costume, Cue, Pace, Play, Walks, Willing }
 
 // Makes the walks between three sides.
@@ -285,6 +286,32 @@ fn dresser_manages(play: Play, changes: [(Appearance, Appearance)], free: Cue?) 
   }
 
   changes.is_empty()
+}
+
+pub fn spare_after(play: Play, call: Call) -> Int {
+  entrance = play.appearances[call.to].entrance
+  entrance.at - call.end - play.walks[call.side][entrance.side]
+}
+
+// Returns the most that a call could leave to spare, at any second and on either of its sides, with
+// the other calls as they are.
+pub fn most_spare(play: Play, calls: [Call], call: Call) -> Int {
+  (exit, entrance) = (play.appearances[call.from].exit, play.appearances[call.to].entrance)
+  others = calls.filter(other => other != call)
+  var most = spare_after(play, call)
+  for side in [exit.side, entrance.side] {
+    for start in exit.at + play.walks[exit.side][side]..=entrance.at {
+      moved = Call { ..call, side, start, end: start + call.end - call.start }
+      is_free = others.all(other => {
+        walk = play.walks[side][other.side]
+        other.end + walk <= moved.start or moved.end + walk <= other.start
+      })
+
+      if is_free { most = max(most, spare_after(play, moved)) }
+    }
+  }
+
+  most
 }
 
 pub fn is_most_even(play: Play, casting: [Size]) -> Bool {

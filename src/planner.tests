@@ -3,6 +3,7 @@ import ./effort { OutOfEffort }
 import ./model { Company }
 import ./parser
 import ./planted
+import ./play { Appearance, Cue }
 import ./samples
 
 test "every play that can be cast gets a plan that passes the check" (company: Company, seed: Int) {
@@ -227,4 +228,38 @@ test "Ringbahn keeps the casting that was rehearsed when the Pilot leaves ten se
   :cast(plan, is_most_even, _) =
     decide(parser.parse(revised), 10_000_000) else panic("it still works")
   expect plan.casting == rehearsed.casting and is_most_even
+}
+
+// Moves some of Ringbahn's exits by up to 0:20, or to another side.
+fn retimed_ringbahn(seed: Int) -> Play {
+  var rng = random.new(seed)
+  play = parser.parse(ringbahn.utf8_lossy())
+  appearances = play.appearances.map(each => {
+    at = each.exit.at + if rng.chance(0.3) { rng.between(-20, 20) } else { 0 }
+    side = if rng.chance(0.1) { rng.below(3) } else { each.exit.side }
+    Appearance { ..each, exit: Cue { at, side } }
+  })
+
+  Play { ..play, appearances, margin: if rng.chance(0.3) { rng.below(20) } else { 0 } }
+}
+
+test "no call with under a minute to spare could have more by moving that call alone" {
+  plays = match each(0..3) {
+    0 => List.filled_by(100, seed => retimed_ringbahn(seed))
+    1 => List.filled_by(100, seed => planted.plan(seed).play)
+    else => Company.all.flat_map(company => List.filled_by(500, seed => company.play(seed)))
+  }
+
+  var kept_waiting = 0
+  for play in plays {
+    :cast(plan, _, _) = decide(play, 3_000_000) else continue
+    for call in plan.calls {
+      spare = model.spare_after(play, call)
+      if spare >= 60 { continue }
+      expect spare == model.most_spare(play, plan.calls, call)
+      kept_waiting += Int(spare < model.most_spare(play, [], call))
+    }
+  }
+
+  expect kept_waiting > 20
 }
