@@ -13,7 +13,8 @@
 6. A margin that's offered gets a plan with the same effort, and one that's called the widest is so.
 7. A margin of 0:00 is the same as none, in its answer and its speed.
 8. In every plan, a fixed role is played by the actor who is named for it.
-9. A play with no cast lines gets the plan or refusal that it got before there were any, as quickly.
+9. No call with under a minute to spare could have more by moving that call alone, to another time or to its other side.
+10. A play with no cast lines gets the plan or refusal that it got before there were any, as quickly, except where that would break rule 9.
 
 ## Other rules
 - The dresser walks at the actors' pace, starts the evening wherever the first call is, and needs no margin between calls.
@@ -21,6 +22,7 @@
 - A costume is a look. Each actor who needs it has a copy, waiting at the right side.
 - The most even casting has the least sum of the squares of the actors' times, among those that keep the margin and the cast lines. A fixed role counts toward its actor's time. Room beyond the margin doesn't count.
 - The dresser first covers every change that can't have what it's owed alone. Free time then goes to changes with under a minute to spare, tightest first, if that gets the actor ready sooner. Other calls are put off to make room, as long as each still leaves a minute to spare, and what it's owed. They keep their order and their sides.
+- After that, a call with under a minute to spare goes where it leaves the most with no other call moved. If two places leave the same, it takes the earlier. Any time that's freed goes to the change that then has the least to spare, whether or not it has a call yet. To help one that has none, a call may be dropped if its actor can manage alone, and with more to spare. A plan with no call to move stays as it is.
 - Unless a margin is asked for, a gap with 0:00 to spare is allowed.
 - Printed times are the true ones, with the margin counted in what's to spare. Only a diagnosis's "short" counts what a gap is owed.
 - A change or a walk that takes 0:00 is still one. An own return is only left out of "The script leaves less for these" if it keeps both its costume and its side.

@@ -324,3 +324,104 @@ test "a change with under a minute to spare goes without help only for one that'
 
   expect helped > 1000 and crowded_out > 300
 }
+
+fn eased(gaps: [Gap], take calls: List<Call>) -> Text {
+  ease_tight_calls(crossing, gaps, edit calls)
+  brief(calls)
+}
+
+fn call_at(id: Size, start: Int) -> Call {
+  Call { from: id, to: id, side: 0, start, end: start + 20 }
+}
+
+// A change on side 0 that can't be managed alone.
+fn corset(id: Size, exit: Int, entrance: Int) -> Gap {
+  Gap { ..change(id, (exit, 0), (entrance, 0)), change_alone: 300 }
+}
+
+test "a call only moves if it has under a minute to spare" {
+  start = each(100, 101)
+  expect eased([corset(1, 0, 180)], [call_at(1, start)])
+    == if start == 100 { "#1 side 0 at 100" } else { "#1 side 0 at 0" }
+}
+
+test "of two calls that could have the same free time, the tighter gets it" {
+  calls = [call_at(9, 20), call_at(1, 40), call_at(2, 60)]
+  entrance = each(89, 91)
+  expect eased([corset(9, 20, 40), corset(1, 0, 70), corset(2, 0, entrance)], calls)
+    == if entrance == 89 {
+      "#2 side 0 at 0, #9 side 0 at 20, #1 side 0 at 40"
+    } else {
+      "#1 side 0 at 0, #9 side 0 at 20, #2 side 0 at 40"
+    }
+}
+
+test "the time that a move frees goes to the tightest change, whether or not it has a call" {
+  calls = [call_at(9, 20), call_at(1, 40), call_at(8, 60), call_at(2, 80)]
+  gaps = [corset(9, 20, 40), corset(1, 0, 60), corset(8, 60, 80), corset(2, 40, 110)]
+  entrance = each(109, 111)
+  expect eased(gaps + [change(3, (40, 0), (entrance, 0))], calls)
+    == "#1 side 0 at 0, #9 side 0 at 20, "
+      + if entrance == 109 {
+        "#3 side 0 at 40, #8 side 0 at 60, #2 side 0 at 80"
+      } else {
+        "#2 side 0 at 40, #8 side 0 at 60"
+      }
+}
+
+test "help for a looser change gives way to a tighter one, unless it's needed for the margin" {
+  owed = each(50, 51)
+  slow = Gap { ..change(3, (40, 0), (100, 0)), change_helped: 40 }
+  looser = Gap { ..change(2, (60, 0), (170, 0)), owed }
+  gaps = [corset(9, 20, 40), corset(1, 0, 60), looser, slow, corset(8, 80, 100)]
+  expect eased(gaps, [call_at(9, 20), call_at(1, 40), call_at(2, 60), call_at(8, 80)])
+    == "#1 side 0 at 0, #9 side 0 at 20, "
+      + if owed == 50 {
+        "#3 side 0 at 40, #8 side 0 at 80"
+      } else {
+        "#2 side 0 at 60, #8 side 0 at 80"
+      }
+}
+
+// Tries every side and every second, for a way to get the actor ready sooner than the call does.
+fn could_move(walks: Walks, gaps: [Gap], calls: [Call], call: Call) -> Bool {
+  gap = gaps[call.to]
+  ready = ready_after(walks, gap, call) else panic("the call works")
+  as_quick_alone = Gap { ..gap, change_alone: ready - gap.exit.at - gap.walk }
+  not leaves_a_minute(walks, gap, call)
+    and could_have_helped(walks, as_quick_alone, calls.filter(other => other != call))
+}
+
+test "a round only changes if a tight call can move, and free time still goes to the tightest" {
+  var changed = 0, newly_helped = 0, gave_way = 0
+  for seed in 0..20_000 {
+    var rng = random.new(seed), effort = Effort(1_000_000)
+    walks = model.random_walks(edit rng)
+    gaps = gaps_with_corsets(walks, edit rng)
+    var before = schedule(walks, gaps.filter(gap => leeway(gap) < 0), edit effort) else continue
+    add_spare_help(walks, gaps, edit before)
+    var calls = copy before
+    ease_tight_calls(walks, gaps, edit calls)
+    expect (calls != before) == before.any(call => could_move(walks, gaps, before, call))
+    if calls == before { continue }
+
+    changed += 1
+    expect is_round(walks, gaps, calls)
+    expect not calls.any(call => could_move(walks, gaps, calls, call))
+    for gap in gaps {
+      had_help = before.any(call => call.to == gap.to)
+      own = calls.filter(call => call.to == gap.to)
+      if own.is_empty() {
+        as_tight = calls.filter(call => leeway(gaps[call.to]) <= leeway(gap))
+        expect leeway(gap) >= 0
+        expect leeway(gap) >= 60 or not could_have_made_room(walks, gaps, gap, as_tight)
+        gave_way += Int(had_help)
+      } else {
+        expect own.size == 1 and leeway(gap) < 60 and gains_time(walks, gap, own[0])
+        newly_helped += Int(not had_help)
+      }
+    }
+  }
+
+  expect changed > 1000 and newly_helped > 100 and gave_way > 10
+}

@@ -98,5 +98,6 @@ fn dress(play: Play, casting: [ActorId], steps: Int) -> Plan {
     edit effort,
   ) else panic("the search only keeps a casting that the dresser can serve")
   dresser.add_spare_help(play.walks, gaps, edit calls)
+  dresser.ease_tight_calls(play.walks, gaps, edit calls)
   Plan.checked(play, casting, calls) else panic("the search proposed a plan that breaks a rule")
 }
