@@ -193,6 +193,23 @@ test "input that can't be read ends with 2, and says why" with scenarios {
   })
 }
 
+test "a comment doesn't swallow an appearance that an editor shows on the next line"
+    with scenarios {
+  with_tool(() => {
+    play = """
+      sides left
+      costume coat: on 0:10 off 0:10
+      character Guard: coat
+      character Thief: coat
+      actor Anke: anyone
+      scene The gate
+        Thief: 0:00 left to 1:00 left
+        Guard: 2:00 left to 4:00 left  # asleep\u{2028}  Thief: 3:00 left to 5:00 left
+      """
+    expect run_command("-", input: play) == refusal("line 8: this line has a control character")
+  })
+}
+
 const rushed_report: [u8] = embed "../test/rushed.out"
 
 test "one second decides between the sheets and the scenes that force a hire" with scenarios {
