@@ -124,6 +124,34 @@ fn expect_refusal(line: Str, message: Str) {
   expect parse("{sample}\n{line}") fails Mistake { line: 14, message }
 }
 
+test "however two lines are parted, and whatever comments they have, neither is lost" {
+  line_end = each("\n", "\r\n", "\r", "\u{b}", "\u{c}", "\u{85}", "\u{2028}", "\u{2029}")
+  comment = each("", "#", "  # asleep # or not")
+  lines = "\n{sample}".lines()
+  at = each(1..lines.size)
+  text = "{lines[..at].join("\n")}{comment}{line_end}{lines[at..].join("\n")}"
+  read = parse(text) catch mistake {
+    expect not line_end.has('\n')
+    expect mistake == Mistake { line: at, message: "this line has a control character" }
+    return
+  }
+
+  expect read == parse(sample)
+}
+
+test "a comment may have any character but one that could end a line" {
+  (before, after) = each(("", " more"), ("margin 0:00 ", ""))
+  for code in List.filled_by(0x2100, n => n) + [0xfeff, 0x1f3ad, 0x10ffff] {
+    if code == '\n' { continue }
+    line = "{before}# {try Char.of(u32(code))}{after}"
+    if code is 0xb | 0xc | 0xd | 0x85 | 0x2028 | 0x2029 {
+      expect_refusal(line, "this line has a control character")
+    } else {
+      expect parse("{sample}\n{line}") == parse(sample)
+    }
+  }
+}
+
 test "a wrong declaration is refused with its line" {
   expect_refusal("sides Left", `the side "Left" is declared twice`)
   expect_refusal(
