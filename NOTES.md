@@ -14,7 +14,7 @@
 7. A margin of 0:00 is the same as none, in its answer and its speed.
 8. In every plan, a fixed role is played by the actor who is named for it.
 9. No call with under a minute to spare could have more by moving that call alone, to another time or to its other side.
-10. A play with no cast lines gets the plan or refusal that it got before there were any, as quickly, except where that would break rule 9.
+10. A play with no cast lines gets the plan or refusal that it got before there were any, as quickly, except where that would break rule 9, or a comment has a line break that could hide the next line.
 
 ## Other rules
 - The dresser walks at the actors' pace, starts the evening wherever the first call is, and needs no margin between calls.

@@ -46,7 +46,8 @@ This is examples/gate.play.
 - An `actor` is willing to play a list of characters, `anyone`, or `anyone but` a list.
 - A line such as `cast Bo: Thief, Queen` fixes those roles to that actor. See "Keeping rehearsed roles" below.
 - One line such as `margin 0:20` may go anywhere. See "Leaving a margin" below.
-- Only appearances are indented. Declare a name before you use it. Names may have spaces, and their case doesn't matter. `#` begins a comment.
+- Only appearances are indented. Declare a name before you use it. Names may have spaces, and their case doesn't matter.
+- `#` begins a comment. It can have any character but those that an editor may show as a new line: U+2028, U+2029, U+0085, a vertical tab, a form feed, or a carriage return that isn't part of a Windows line ending.
 
 ## Reading the answer
     $ tmp/doubling examples/gate.play

@@ -50,13 +50,29 @@ type Parser {
 pub fn parse(text: Str) -> Play {
   var parser = Parser {}
   for index, line in text.trim_prefix("\u{feff}").lines() {
-    (content, _) = line.cut('#')
-    parser.read_line(content.replace("\t", " ")) catch e {
+    parser.read_line(without_comment(line).replace("\t", " ")) catch e {
       fail Mistake { line: index + 1, message: e.message }
     }
   }
 
   parser.finish() catch e { fail Mistake { line: none, message: e.message } }
+}
+
+const control_character = "this line has a control character"
+
+// An editor may show any of these as the end of a line, so what follows wouldn't look like a
+// comment.
+fn is_line_break(c: Char) -> Bool {
+  c is '\r' | '\u{b}' | '\u{c}' | '\u{85}' | '\u{2028}' | '\u{2029}'
+}
+
+fn without_comment(line: Str) -> Str {
+  (content, comment) = line.cut('#')
+  if comment is some(text) and text.chars.any(c => is_line_break(c)) {
+    fail Invalid { message: control_character }
+  }
+
+  content
 }
 
 fn expected(example: Str) -> Invalid { Invalid { message: "expected something like: {example}" } }
@@ -69,9 +85,7 @@ fn read_time(text: Str) -> Seconds {
 fn Parser.read_line(edit self, line: Str) {
   content = unicode.trim(line)
   if content.is_empty() { return }
-  if line.chars.any(c => c.is_unsafe_to_print()) {
-    fail Invalid { message: "this line has a control character" }
-  }
+  if line.chars.any(c => c.is_unsafe_to_print()) { fail Invalid { message: control_character } }
 
   if not line.starts_with(content) { return @read_appearance(content) }
   (keyword, after) = content.cut(' ')
