@@ -908,6 +908,46 @@ test "a cast line isn't blamed for its character's own return" with scenarios {
   })
 }
 
+test "a cast line is blamed for keeping an actor from crossing as another role" with scenarios {
+  (company, runner) = each(
+    ("actor Anke: anyone\nactor Bo: anyone\ncast Bo: Runner", "Bo is cast as Runner."),
+    ("actor Anke: Guard\nactor Bo: anyone", "Only Bo will play Runner."),
+  )
+  with_tool(() => {
+    play = """
+      sides left, right
+      walk left to right: 1:00
+      costume coat: on 0:10 off 0:10
+      character Guard: coat
+      character Runner: coat
+      {company}
+      cast Anke: Guard
+      scene The gate
+        Guard: 0:00 left to 1:00 left
+        Runner: 1:10 left to 1:30 right
+        Guard: 1:40 right to 3:00 right
+      """
+    expect run_command("-", input: play) == printed(1, """
+      The play can't be cast with 2 actors. These scenes are why.
+
+      == The gate ==
+      Enter  From   Exit  To     As      In    Scene
+       0:00  left   1:00  left   Guard   coat  The gate
+       1:10  left   1:30  right  Runner  coat  The gate
+       1:40  right  3:00  right  Guard   coat  The gate
+
+      Anke is cast as Guard.
+      {runner}
+
+      Change and walk    At   Gap  Alone  With dresser
+      Guard to Guard   1:00  0:40   1:00          1:00  0:20 short
+
+      No number of actors would help, since these are fixed roles, or characters' own changes and walks.
+      Change the cast lines or the timings, and run again to check the rest of the play.
+      """)
+  })
+}
+
 test "a margin that the cast lines can't keep gets the offer of one that they can" with scenarios {
   with_tool(() => {
     expect run_at_gate(ball("cast Anke: Guard, Queen"), "--margin 3:00").stdout.ends_with("""
