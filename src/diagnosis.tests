@@ -2,7 +2,7 @@ import random
 import ./model { Company }
 import ./obstacles
 import ./planner
-import ./play { Actor, Appearance }
+import ./play { Actor, Appearance, Cue }
 import ./samples
 import ./timing { Timing }
 
@@ -60,6 +60,66 @@ test "own changes and walks only get all the blame if an actor for each characte
   }
 
   expect own > 20 and miscast > 20
+}
+
+// Makes a play in which someone exits, and is back two seconds later at any side. A runner crosses
+// in between, who may be the only way to get there. Up to two roles are fixed.
+fn play_with_runner(seed: Int) -> Play {
+  var rng = random.new(seed)
+  play = model.small_play(rng.below(1 << 32))
+  first = play.appearances[rng.below(play.appearances.size)]
+  (runner, side) = (play.characters.size, rng.below(3))
+  cue = List.filled_by(4, later => Cue { at: first.exit.at + later, side })
+  crossing = Appearance { ..first, character: runner, entrance: first.exit, exit: cue[1] }
+  back = Appearance { ..first, entrance: cue[2], exit: cue[3] }
+
+  var fixed = Map<Size, Size>()
+  for role in rng.sample([first.character, runner, rng.below(runner)], rng.below(3)) {
+    fixed[role] = rng.below(play.actors.size)
+  }
+
+  Play {
+    ..play,
+    fixed,
+    characters: play.characters + ["runner"],
+    appearances: (play.appearances + [crossing, back]).sorted_by(each => each.entrance.at),
+  }
+}
+
+fn works_without_cast_lines(section: Play) -> Bool {
+  model.fewest_hires(Play { ..section, fixed: Map() }) is not none
+}
+
+fn has_doubled_or_unwilling_actor(section: Play) -> Bool {
+  section.fixed.any((role, actor) => {
+    section.fixed.values().count(other => other == actor) > 1
+      or not model.is_willing(section.actors[actor], role)
+  })
+}
+
+test "whenever the effort runs out, a scene that works without cast lines isn't sent to be retimed" {
+  steps = each(3000, 10_000, 30_000, 1_000_000)
+  var own = 0, kept_apart = 0
+  for seed in 0..600 {
+    play = play_with_runner(seed)
+    verdict = planner.decide(play, steps) catch _ { continue }
+    :impossible(blamed, remedy, _) = verdict else continue
+    printed = write(play, blamed, remedy, none, 0)
+    if not printed.contains("No number of actors would help") { continue }
+
+    sections = blamed.map(obstacle => model.excerpt(play, obstacle))
+    could_work = sections.any(section => works_without_cast_lines(section))
+    is_plainly_miscast = sections.any(section => has_doubled_or_unwilling_actor(section))
+    if printed.contains("Change the cast lines") {
+      expect could_work or is_plainly_miscast or (steps < 1_000_000 and not play.fixed.is_empty())
+      kept_apart += Int(could_work and not is_plainly_miscast)
+    } else {
+      expect not could_work and not is_plainly_miscast
+      own += 1
+    }
+  }
+
+  expect own > 20 and kept_apart > 10
 }
 
 // The rest of this file works out each line of a diagnosis afresh, from the play alone.
