@@ -1,8 +1,7 @@
 # Notes
 
 ## Open questions
-- **What if a cast line names an actor who isn't willing to play the role?** Taken as a play that can't be cast, with exit code 1, since rule 1 still holds and the ticket doesn't list it as a mistake. The refusal's advice says who is unwilling.
-- **What does a refusal advise if cast lines are why no hire would help?** The old words blame "characters' own changes and walks", which would be untrue. So if a section shows two roles that are fixed to one actor, or one that's fixed to an unwilling actor, the advice names the cast lines too.
+None.
 
 ## Rules that must always hold
 1. Each character belongs to exactly one actor, who is willing to play them.
@@ -34,6 +33,8 @@
 - If no number of hires would help, only the scenes that cause that are shown.
 - A diagnosis counts everyone who is on stage at a crowded moment, but only names the blamed.
 - A refusal's section has a line such as "Bo is cast as Thief and Queen." for each actor of its fixed roles, whether or not they cause the trouble. Actors are in the order that they're declared, and roles in the order of the section's table. The lines on who will play what come next, and leave the fixed roles out.
+- A cast line that names an unwilling actor makes a play that can't be cast, with exit code 1, and the advice says who is unwilling.
+- If no hire would help, the advice names the cast lines when a section shows two roles that are fixed to one actor, or one that's fixed to an unwilling actor. So it does when a section has a fixed role, and enough actors could manage it with no cast lines, or that can't be settled. Otherwise it blames "characters' own changes and walks".
 - A cast line is a mistake in the file if it has no role, has a name that isn't declared above, or fixes a role a second time, even to the same actor. A hire isn't declared, so can't be named.
 - A character who never comes on stage, or is on stage twice at once, is a mistake in the file. A file with no actors isn't, and gets told how many it needs.
 - A character's name can't have a comma, or begin with the word "anyone" in any case.

@@ -158,6 +158,7 @@ The compiler keeps the clock and the system's random numbers out of the planning
 
 **Only tested.**
 - That a casting is found if there is one, that the blamed scenes can't be cast, that the number of hires is the least, that a margin called the widest is so, and that a casting called the most even is so. These are compared with trying every casting, on hundreds or thousands of plays with up to six actors and eight characters, with and without cast lines, and again with the effort running out part way. If the number of hires, the margin or the evenness is left in doubt, the output says so.
+- That when no hire would help, the timings only get all the blame if no blamed section could be managed without the cast lines, on small plays too.
 - That a run with the margin that was offered gets a plan with the same effort, on those same small plays.
 - At six actors and thirty-one characters, only that a play written around a known plan gets a plan, even with some or all of that plan's roles fixed, and that no more hires are demanded than actors have dropped out of it. On one hard play, that no fewer hires than advised would get a plan.
 - That the dresser's round is found if there is one, against trying every order, and that free time goes to the tightest changes, with comfortable calls put off for them, against trying every second.

@@ -35,26 +35,14 @@ fn advice(play: Play, obstacles: [Obstacle], remedy: Remedy, hired: Size) -> Tex
     :hire_at_most(count) =>
       "You need at most {more_actors(count)}. Run again with --hire {hired + count} for the plan,\n"
         + "or with a larger --effort to see whether fewer would do."
-    :restage if obstacles.any(obstacle => may_be_miscast(play, obstacle)) =>
-      "{unwilling_actors(play, obstacles)}No number of actors would help, "
-        + "since these are fixed roles, or characters' own changes and walks.\n"
-        + "Change the cast lines or the timings, and run again to check the rest of the play."
+    :recast => "{unwilling_actors(play, obstacles)}No number of actors would help, "
+      + "since these are fixed roles, or characters' own changes and walks.\n"
+      + "Change the cast lines or the timings, and run again to check the rest of the play."
     :restage =>
       "No number of actors would help, since these are characters' own changes and walks.\n"
         + "Give them more time or quicker costumes, and run again to check the rest of the play."
     :unknown => "It isn't known yet whether more actors would help. Try a larger --effort."
   }
-}
-
-// Returns false if the cast lines would let each of these characters have a willing actor to
-// themselves.
-fn may_be_miscast(play: Play, obstacle: [AppearanceId]) -> Bool {
-  for id, actor in play.actors {
-    roles = fixed_roles(play, obstacle, id)
-    if roles.size > 1 or roles.any(role => not actor.will_play(role)) { return true }
-  }
-
-  false
 }
 
 // The sections don't say who will play a fixed role, so nothing else would show this.

@@ -31,7 +31,7 @@ test "the advice is no surer than the search was" {
 }
 
 test "a narrower margin comes last, and is no surer than the search was" {
-  remedy = each(Remedy.hire(2), :hire_at_most(2), :restage, :unknown)
+  remedy = each(Remedy.hire(2), :hire_at_most(2), :restage, :recast, :unknown)
   expect advice_for(remedy, Widest { margin: 0, is_certain: true })
     == advice_for(remedy) + "Or run with --margin 0:00, the widest that works.\n"
   expect advice_for(remedy, Widest { margin: 5, is_certain: false })
@@ -48,8 +48,9 @@ test "own changes and walks only get all the blame if an actor for each characte
   var own = 0, miscast = 0
   for seed in 0..1000 {
     play = Company.rehearsed.play(seed)
-    :impossible(blamed, :restage, _) = planner.decide(play, 1_000_000) else continue
-    printed = write(play, blamed, :restage, none, 0)
+    :impossible(blamed, remedy, _) = planner.decide(play, 1_000_000) else continue
+    if remedy is not (:restage | :recast) { continue }
+    printed = write(play, blamed, remedy, none, 0)
     if printed.contains("since these are characters' own") {
       expect blamed.all(obstacle => fails_with_an_actor_each(model.excerpt(play, obstacle)))
       own += 1

@@ -9,6 +9,7 @@ pub type Remedy =
   | hire(Size)          // This many are enough, and no fewer are.
   | hire_at_most(Size)  // This many are enough, but the search gave up on one fewer.
   | restage             // No number of actors is enough.
+  | recast              // Nor is it here, but the cast lines may be why.
   | unknown
 
 // Returns the play with more actors, who will play anyone.
@@ -39,7 +40,7 @@ pub fn remedy(play: Play, timing: Timing, steps: Int) -> Remedy {
     :hire_at_most(count) => try_hiring(play, timing, count, steps) == :possible
       and count > 1
       and try_hiring(play, timing, count - 1, steps) == :unknown
-    :restage => try_hiring(play, timing, play.characters.size, steps) == :impossible
+    :restage | :recast => try_hiring(play, timing, play.characters.size, steps) == :impossible
     :unknown => try_hiring(play, timing, play.characters.size, steps) == :unknown
   }
 

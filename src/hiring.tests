@@ -52,7 +52,7 @@ test "whenever the effort runs out, what's promised is still true" {
           expect fewest is some(needed) and needed <= count
           doubtful += 1
         }
-        :restage => expect fewest is none
+        :restage | :recast => expect fewest is none
         :unknown => unknown += 1
       }
     }

@@ -84,7 +84,10 @@ fn diagnose(play: Play, timing: Timing, steps: Int) -> Verdict {
   company = hiring.with_hires(play, if remedy == :restage { play.characters.size } else { 0 })
   share = steps / 20  // Explaining takes many searches, so each gets less.
   blamed = obstacles.find(company, timing, share)
-  :impossible(blamed, remedy, margins.widest_below(play, play.margin, steps))
+  is_miscast = remedy == :restage
+    and blamed.any(obstacle => obstacles.may_be_miscast(company, timing, obstacle, steps))
+  narrower = margins.widest_below(play, play.margin, steps)
+  :impossible(blamed, if is_miscast { :recast } else { remedy }, narrower)
 }
 
 fn dress(play: Play, casting: [ActorId], steps: Int) -> Plan {

@@ -57,7 +57,7 @@ test "whenever the effort runs out, a play that can't be cast gets true advice o
       match remedy {
         :hire(count) => expect fewest == count
         :hire_at_most(count) => expect fewest is some(needed) and needed <= count
-        :restage => {
+        :restage | :recast => {
           // Only the scenes that no hire would help are shown.
           expect fewest is none and excerpts.all(excerpt => model.fewest_hires(excerpt) is none)
           restaged += 1
@@ -199,7 +199,7 @@ test "if some of those six drop out, no more hires are demanded than have left" 
     known = planted.plan(seed).play
     play = Play { ..known, actors: known.actors[left..] }
     :impossible(_, remedy, _) = decide(play, 3_000_000) else continue
-    expect remedy != :restage
+    expect remedy is not (:restage | :recast)
     if remedy is :hire(count) {
       expect count <= left
       demanded += 1
