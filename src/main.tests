@@ -958,3 +958,44 @@ test "a margin that the cast lines can't keep gets the offer of one that they ca
       """)
   })
 }
+
+// Each actor has rehearsed a lead, who is long gone when the guests arrive. Every guest meets the
+// Maid or the Cook, and A1 has both.
+fn party(size: Int) -> Text {
+  var play = "sides left\ncostume k: on 0:10 off 0:10\nscene Party\n"
+  for n in 1..=size {
+    play += """
+      character Lead {n}: k
+      character Guest {n}: k
+      actor A{n}: anyone
+      cast A{n}: Lead {n}
+        Lead {n}: {n}:00 left to {n}:50 left
+        Guest {n}: {30 + n % 2 * 2}:00 left to {38 + n % 2 * 2}:00 left
+
+      """
+  }
+
+  play + """
+    character Maid: k
+    character Cook: k
+    cast A1: Maid, Cook
+      Maid: 29:00 left to 31:00 left
+      Cook: 39:00 left to 41:00 left
+    """
+}
+
+test "leads who are long gone don't hide that the guests need one more actor" with scenarios {
+  size = each(6..=20)
+  with_tool(() => {
+    ran = run_command("-", input: party(size))
+    expect ran.exit_code == 1 and ran.stdout.count(" Party\n") == size + 2
+    expect not ran.stdout.contains("Lead")
+      and ran.stdout.ends_with(
+        "\nA1 is cast as Maid and Cook.\n\n"
+          + "You need 1 more actor. Run again with --hire 1 for the plan.\n"
+      )
+
+    unrehearsed = party(size).lines().filter(line => not line.contains(": Lead"))
+    expect ran == run_command("-", input: unrehearsed.join("\n"))
+  })
+}
