@@ -1,4 +1,4 @@
-import random
+import random { Rng }
 import ./effort { OutOfEffort }
 import ./model { Company }
 import ./parser
@@ -262,4 +262,80 @@ test "no call with under a minute to spare could have more by moving that call a
   }
 
   expect kept_waiting > 20
+}
+
+// Returns the lines for a role who is on stage for each of the spans, which are in minutes.
+fn role_lines(name: Str, spans: [(Int, Int)]) -> Text {
+  "character {name}: coat\n"
+    + spans.map(((from, to)) => "  {name}: {from}:00 left to {to}:00 left\n").join("")
+}
+
+// Ways to be one actor short, though there are enough for everyone who is on stage at once.
+type Shortage =
+  | one_servant   // One actor is cast as the Maid and the Cook, and each guest meets one of them.
+  | one_willing   // The same, but because nobody else is willing.
+  | two_servants  // Two actors are cast as one each. Both meet every guest, but not each other.
+  | ring          // Each of five families meets the next, and the Maid meets them all.
+
+// Returns a party from 100:00 to 120:00, and the company.
+fn Shortage.party(self, size: Int, edit rng: Rng) -> Text {
+  (maid, cook) = match self {
+    :ring => ((100, 120), (130, 131))
+    :two_servants => ((100, 105), (107, 120))
+    else => ((100, 103), (110, 120))
+  }
+
+  guest_count = match self {
+    :ring => size * 2
+    :two_servants => size - 1
+    else => size
+  }
+
+  var lines = "scene Party\n" + role_lines("Maid", [maid]) + role_lines("Cook", [cook])
+  for n in 0..guest_count {
+    lines += role_lines(
+      "Guest {n}",
+      if self == :ring {
+        [n % 5, (n + 1) % 5].map(meeting => (100 + 2 * meeting, 101 + 2 * meeting))
+      } else if n == 0 or (n > 1 and rng.chance(0.5)) {
+        [(102, 109)]
+      } else {
+        [(104, 111)]
+      },
+    )
+  }
+
+  servant = rng.below(size)
+  for n in 0..size {
+    refusal = if self == :one_willing and n != servant { " but Maid, Cook" } else { "" }
+    lines += "actor A{n}: anyone{refusal}\n"
+  }
+
+  lines + match self {
+    :one_servant | :ring => "cast A{servant}: Maid, Cook\n"
+    :two_servants => "cast A{servant}: Maid\ncast A{(servant + 1) % size}: Cook\n"
+    :one_willing => ""
+  }
+}
+
+// Each actor gets one or two leads, before the party or after it. Some meet a page, who isn't
+// fixed.
+test "cast lines for roles that are far from the trouble don't change the refusal" {
+  shortage = each(Shortage.all)
+  for seed in 0..15 {
+    var rng = random.new(seed)
+    size = if shortage == :ring { 5 + seed % 2 * 5 } else { 6 + seed }
+    var leads = "scene Leads\n", cast_lines = ""
+    for n in 0..size + rng.below(size) {
+      at = 2 * n + if rng.chance(0.8) { 0 } else { 200 }
+      leads += role_lines("Lead {n}", [(at, at + 1)])
+      if rng.chance(0.3) { leads += role_lines("Page {n}", [(at, at + 1)]) }
+      cast_lines += "cast A{n % size}: Lead {n}\n"
+    }
+
+    script = leads + shortage.party(size, edit rng)
+    verdict = decide(samples.on_stage(script), 200_000_000)
+    expect verdict is :impossible(_, :hire(1), _)
+    expect decide(samples.on_stage(script + cast_lines), 200_000_000) == verdict
+  }
 }
