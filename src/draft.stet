@@ -26,6 +26,20 @@ pub fn Draft.new(puzzle: Puzzle) -> Draft {
 // Starts a draft as if every actor would play anyone, and no role were fixed.
 pub fn Draft.all_willing(puzzle: Puzzle) -> Draft { Draft.allowing(puzzle, (_, _) => true) }
 
+// Starts a draft of a bundled puzzle, in which an actor's bundle may go to anyone who would play
+// the same other roles. They're then still twins, whatever they've rehearsed.
+pub fn Draft.trading(bundled: Puzzle) -> Draft {
+  play = bundled.play
+  open = bundled.roles.filter(role => not play.fixed.has(role))
+  wishes = play.actors.map(actor => open.filter(role => actor.will_play(role)))
+  Draft.allowing(bundled, (role, actor) => {
+    match play.fixed.get(role) {
+      some(named) => wishes[named] == wishes[actor]
+      none => play.actors[actor].will_play(role)
+    }
+  })
+}
+
 fn Draft.allowing(puzzle: Puzzle, is_allowed: fn(CharacterId, ActorId) -> Bool) -> Draft {
   from puzzle
 

@@ -16,6 +16,12 @@ pub fn solve(puzzle: Puzzle, edit effort: Effort) -> Draft? {
   // alike, since it doesn't matter then which of them gets which track.
   var easier = Search(Draft.all_willing(puzzle)), easier_outcome = Outcome.start_again
 
+  // Cast lines set the actors apart too, even those that are far from the trouble. A search that
+  // lets them trade has an allowance of its own, so that it never costs the others an answer.
+  bundled = puzzle.bundled()
+  var trading = bundled.map(bundles => Search(Draft.trading(bundles)))
+  var allowance = Effort(effort.steps_left / 4)
+
   // Each new start casts the troublesome roles sooner. Otherwise a knot in the last act would be
   // met again for each way to cast the first.
   var patience = 20
@@ -28,6 +34,11 @@ pub fn solve(puzzle: Puzzle, edit effort: Effort) -> Draft? {
 
     if easier_outcome == :start_again { easier_outcome = easier.start(patience, edit effort) }
     if easier_outcome == :impossible { return none }
+
+    edit traders = trading else continue
+    outcome: Outcome? = traders.start(patience, edit allowance) catch _ { none }
+    if outcome == :impossible { return none }
+    if outcome != :start_again { trading = none }
   }
 }
 
