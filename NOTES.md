@@ -42,4 +42,5 @@ None.
 - The number of hires that's advised is the smallest `--hire` that gets a plan with the same `--effort`.
 - A larger `--effort` searches afresh, so a casting that isn't known to be the most even may come out slightly less even.
 - The search may give up, with exit code 4. It can happen at six actors, if nearly every change needs the dresser. If some thirty actors need the dresser at once, a larger `--effort` may never settle it, and each unit of effort takes about 60 MB more memory.
+- If a crowd needs one more actor, cast lines for roles in other parts of the evening don't get the blame, or make the search give up. That holds at the default effort for a company of 6 to 20.
 - The same file and options always give the same output.

@@ -161,6 +161,7 @@ The compiler keeps the clock and the system's random numbers out of the planning
 - That when no hire would help, the timings only get all the blame if no blamed section could be managed without the cast lines, on small plays too.
 - That a run with the margin that was offered gets a plan with the same effort, on those same small plays.
 - At six actors and thirty-one characters, only that a play written around a known plan gets a plan, even with some or all of that plan's roles fixed, and that no more hires are demanded than actors have dropped out of it. On one hard play, that no fewer hires than advised would get a plan.
+- That cast lines for roles far from the trouble don't change a refusal, on plays of a few shapes for up to twenty actors.
 - That the dresser's round is found if there is one, against trying every order, and that free time goes to the tightest changes, with comfortable calls put off for them, against trying every second.
 - That no call with under a minute to spare could have more at another time or on its other side, with no other call moved. This is against trying every second too, on plays of up to thirty-one characters.
 - Reading the play file, cast lines included, by reading back generated plays, and that `--margin` replaces its margin.

@@ -1,5 +1,6 @@
 // Spots the commonest reason that a play can't be cast, which is too many people at about the same
 // time. The search would only learn that by trying every way to seat them.
+import bitset { BitSet }
 import graph { Network }
 import ./play { CharacterId }
 import ./puzzle { Puzzle }
@@ -28,12 +29,25 @@ fn has_actor_for_each(puzzle: Puzzle, crowd: [CharacterId]) -> Bool {
   actors = puzzle.play.actors
   var offers = List<(Int, Int)>()
   for member, role in crowd {
+    busy = cast_as_rivals(puzzle, role)
     for actor in 0..actors.size {
-      if puzzle.play.may_cast(role, actor) { offers.push((member, crowd.size + actor)) }
+      if puzzle.play.may_cast(role, actor) and not busy.has(actor) {
+        offers.push((member, crowd.size + actor))
+      }
     }
   }
 
   network = Network.undirected(crowd.size + actors.size, offers)
     else panic("every offer joins a role to an actor")
   network.maximum_matching()[..crowd.size].all(actor => actor is not none)
+}
+
+// Returns the actors who can't take the role, because a cast line gives them one of its rivals.
+fn cast_as_rivals(puzzle: Puzzle, role: CharacterId) -> BitSet {
+  var actors = BitSet.new()
+  for rival, actor in puzzle.play.fixed {
+    if puzzle.rivals[role].has(rival) { actors.add(actor) }
+  }
+
+  actors
 }

@@ -116,6 +116,25 @@ test "a crowd that's one too many is refused without trying every order" {
   expect (cast(samples.on_stage(lines)) is none) == (size == 21)
 }
 
+test "so is one that a cast line keeps an actor out of, though every actor's wishes differ" {
+  size = each(19, 20)
+  var lines = """
+    scene One
+    character Maid: coat
+      Maid: 0:00 left to 2:00 left
+    character Cook: coat
+      Cook: 9:00 left to 11:00 left
+
+    """
+  for n in 0..size {
+    lines += "character Guest {n}: coat\n"
+    lines += "  Guest {n}: {1 + n % 2 * 2}:00 left to {8 + n % 2 * 2}:00 left\n"
+  }
+
+  for n in 0..20 { lines += "actor {n}: anyone but Guest {n % size}\n" }
+  expect (cast(samples.on_stage("{lines}cast 0: Maid, Cook")) is none) == (size == 20)
+}
+
 // Each family meets the next, in a ring of five. No crowd is larger than eight, but an actor can
 // serve only two families, so the twenty characters need ten.
 test "a shortage that no one crowd shows is found, though every actor's wishes differ" {
