@@ -20,7 +20,7 @@ pub fn solve(puzzle: Puzzle, edit effort: Effort) -> Draft? {
   // lets them trade has an allowance of its own, so that it never costs the others an answer.
   bundled = puzzle.bundled()
   var trading = bundled.map(bundles => Search(Draft.trading(bundles)))
-  var allowance = Effort(effort.steps_left / 4)
+  var allowance = Effort(effort.steps_left)
 
   // Each new start casts the troublesome roles sooner. Otherwise a knot in the last act would be
   // met again for each way to cast the first.
