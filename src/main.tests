@@ -826,6 +826,30 @@ test "a role that's fixed twice, or to a hire, ends with 2" with scenarios {
   })
 }
 
+test "a name that ends in * can't make a role look fixed" with scenarios {
+  with_tool(() => {
+    play = gate.utf8_lossy().replace("Guard", "Frau*")
+    expect run_command("-", input: play).stdout.contains("\nAnke       7:50  Frau*, Queen\n")
+    expect run_command("-", input: "{play}cast Bo: Thief") == refusal(
+      `the character "Frau*" can't end in * in a play with cast lines, since that marks a fixed role`
+    )
+  })
+}
+
+test "a * inside a name is fine, and so is a tab in a comment on a Windows line" with scenarios {
+  with_tool(() => {
+    play = gate.utf8_lossy().replace("Guard", "Techniker*in") + "cast Bo: Thief  #\tseit März\n"
+    ran = run_command("-", input: play.replace("\n", "\r\n"))
+    expect ran.exit_code == 0 and ran.stdout.starts_with("""
+      == The cast ==
+      Actor  On stage  Roles
+      Anke       7:50  Techniker*in, Queen
+      Bo         7:30  Thief*
+      * Fixed by a cast line.
+      """)
+  })
+}
+
 test "a refusal names the fixed roles that it shows, and no others" with scenarios {
   with_tool(() => {
     play = """
