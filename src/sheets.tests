@@ -4,6 +4,7 @@ import ./hiring
 import ./model { Company }
 import ./parser
 import ./planner
+import ./samples
 
 fn seconds(text: Str) -> Int {
   clock.parse(text.trim_chars(ascii_set("()"))) else panic("a time")
@@ -192,4 +193,34 @@ test "a margin is only called the widest if that's known" {
   )
   expect write(plan, true, Widest { margin: 20, is_certain })
     == write(plan, true).replace("The margin is 0:20.", line)
+}
+
+test "a reader can tell from the cast table just which roles are fixed, whatever their names" {
+  marks: List<Text> = ["", "*", "x", " ", "\u{a0}"]
+  name = "Frau" + marks[each(0..5)] + marks[each(0..5)] + marks[each(0..5)]
+  (early, late) =
+    each(("", ""), ("cast Bo: Thief", ""), ("", "cast Bo: Thief"), ("", "cast Anke: {name}"))
+  play = samples.on_stage("""
+    character Thief: coat
+    actor Bo: Thief
+    {early}
+    character {name}: coat
+    actor Anke: anyone but Thief
+    scene One
+      Thief: 0:00 left to 1:00 left
+      {name}: 0:00 left to 1:00 left
+    {late}
+    """) catch mistake {
+    expect early + late != "" and unicode.trim(name).ends_with("*")
+    expect mistake.message.contains("\"{unicode.trim(name)}\"")
+    return
+  }
+
+  :cast(plan, is_most_even, _) = planner.decide(play, 1_000_000) else panic("it can be cast")
+  printed = write(plan, is_most_even)
+  has_footnote = printed.contains("* Fixed by a cast line.")
+  for role, actor in plan.casting {
+    expect (has_footnote and sheet(printed, "The cast")[actor].ends_with("*"))
+      == play.fixed.has(role)
+  }
 }
