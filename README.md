@@ -119,7 +119,7 @@ If the margin can't be kept, the scenes, the hires and the "short" column are fo
 Where a search gave up on a second more, both say "A larger --effort might widen it" in place of "the widest".
 
 ## Keeping rehearsed roles
-A small change to the script can deal most of the roles afresh. To keep those that are learned, add `cast` lines anywhere below the names that they use. An actor may have several, and may still be dealt other roles. A role can only be fixed once, and not to someone from `--hire`.
+A small change to the script can deal most of the roles afresh. To keep those that are learned, add `cast` lines anywhere below the names that they use. An actor may have several, and may still be dealt other roles. A role can only be fixed once, and not to someone from `--hire`. The cast table marks a fixed role with `*`, so in a play that has a cast line, a character's name that ends in `*` is a mistake. One like `Techniker*in` is always fine.
 
     $ (cat examples/gate.play; echo 'cast Bo: Thief') | tmp/doubling -
     == The cast ==

@@ -292,6 +292,14 @@ fn Parser.finish(self) -> Play {
     if not seen.has(character) { fail Invalid { message: "{name} never comes on stage" } }
   }
 
+  if not @fixed.is_empty()
+      and @characters.spellings.first_where(each => each.ends_with("*")) is some(name) {
+    fail Invalid {
+      message: "the character \"{name}\" can't end in * in a play with cast lines, "
+        + "since that marks a fixed role",
+    }
+  }
+
   Play {
     sides: @sides.spellings,
     walks: @all_walks(),
