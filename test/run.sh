@@ -64,6 +64,22 @@ expect_count 1 '^You need 2 more actors'
 expect_exit 0 short.play --hire 2
 expect_count 1990 'WITH THE DRESSER'
 
+# In each of 500 scenes, Anke's change is the less urgent, but can be over before Bo's begins.
+awk 'BEGIN {
+  print "sides left"
+  for (k = 0; k < 2; k++) print "costume k" k ": on 4:00 off 2:00, with dresser on 0:20 off 0:10"
+  print "character Guard: k0\ncharacter Thief: k0\nactor Anke: Guard\nactor Bo: Thief"
+  for (s = 0; s < 500; s++) {
+    print "scene Scene " s
+    print "  Guard: " s "0:00 left to " s "1:00 left, in k" s % 2
+    print "  Thief: " s "0:00 left to " s "5:00 left, in k" s % 2
+    print "  Thief: " s "5:50 left to " s "9:00 left, in k" (s + 1) % 2
+    print "  Guard: " s "6:00 left to " s "9:00 left, in k" (s + 1) % 2
+  }
+}' > idle.play
+expect_exit 0 idle.play
+expect_count 500 'WITH THE DRESSER.*, 4:30 to spare$'
+
 # Thirty changes of 20 seconds don't fit in 9:59, but the search can only learn that by trying them.
 awk 'BEGIN {
   print "sides left\nscene Finale"
