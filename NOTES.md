@@ -1,7 +1,7 @@
 # Notes
 
 ## Open questions
-None.
+- **May a change lose its help once a call has moved?** Taken as yes, since free time still goes to the tightest changes. If the move makes room for a tighter change, and help for a looser one is all that's still in its way, the looser one is helped at another time or else managed alone.
 
 ## Rules that must always hold
 1. Each character belongs to exactly one actor, who is willing to play them.
@@ -21,7 +21,7 @@ None.
 - A costume is a look. Each actor who needs it has a copy, waiting at the right side.
 - The most even casting has the least sum of the squares of the actors' times, among those that keep the margin and the cast lines. A fixed role counts toward its actor's time. Room beyond the margin doesn't count.
 - The dresser first covers every change that can't have what it's owed alone. Free time then goes to changes with under a minute to spare, tightest first, if that gets the actor ready sooner. Other calls are put off to make room, as long as each still leaves a minute to spare, and what it's owed. They keep their order and their sides.
-- After that, a call with under a minute to spare goes where it leaves the most with no other call moved. If two places leave the same, it takes the earlier. Any time that's freed goes to the change that then has the least to spare, whether or not it has a call yet. To help one that has none, a call may be dropped if its actor can manage alone, and with more to spare. A plan with no call to move stays as it is.
+- After that, a call with under a minute to spare goes where it leaves the most with no other call moved. If two places leave the same, it takes the earlier. Any time that's freed goes to the change that then has the least to spare, whether or not it has a call yet. A plan with no call to move stays as it is.
 - Unless a margin is asked for, a gap with 0:00 to spare is allowed.
 - Printed times are the true ones, with the margin counted in what's to spare. Only a diagnosis's "short" counts what a gap is owed.
 - A change or a walk that takes 0:00 is still one. An own return is only left out of "The script leaves less for these" if it keeps both its costume and its side.
@@ -42,5 +42,5 @@ None.
 - The number of hires that's advised is the smallest `--hire` that gets a plan with the same `--effort`.
 - A larger `--effort` searches afresh, so a casting that isn't known to be the most even may come out slightly less even.
 - The search may give up, with exit code 4. It can happen at six actors, if nearly every change needs the dresser. If some thirty actors need the dresser at once, a larger `--effort` may never settle it, and each unit of effort takes about 60 MB more memory.
-- If a crowd needs one more actor, cast lines for roles in other parts of the evening don't get the blame, or make the search give up. That holds at the default effort for a company of 6 to 20.
+- If a crowd is refused at once, so it is when a company of 6 to 20 have cast lines for roles elsewhere in the evening, and those roles aren't blamed.
 - The same file and options always give the same output.

@@ -137,8 +137,8 @@ pub fn add_spare_help(walks: Walks, gaps: [Gap], edit calls: List<Call>) {
 pub fn ease_tight_calls(walks: Walks, gaps: [Gap], edit calls: List<Call>) {
   gap_before = Map.of(gaps, gap => (gap.to, gap))
 
-  // This ends, since each turn gives a tight change more. Any other that it leaves with under a
-  // minute, and less than before, is a looser one that has given way.
+  // This ends, since each turn gives one tight change more. Every other keeps what it had, or at
+  // least a minute, unless it's a looser one that gives way.
   while ease_tightest(walks, gap_before, edit calls) {}
 }
 
@@ -166,11 +166,13 @@ fn ease_tightest(walks: Walks, gap_before: Map<AppearanceId, Gap>, edit calls: L
   false
 }
 
-// Returns how many of the calls leave the dresser time to meet the actor's exit.
+// Returns how many of the calls leave the dresser time to meet the actor's exit. None of those can
+// be in the way of this gap's.
 fn count_over_by(walks: Walks, calls: [Call], gap: Gap) -> Size {
   calls.partition_point(call => call.end + walks[call.side][gap.exit.side] <= gap.exit.at)
 }
 
+// Returns how many of the calls begin by the actor's entrance. This gap's can't follow any other.
 fn count_begun_by(calls: [Call], gap: Gap) -> Size {
   calls.partition_point(call => call.start <= gap.entrance.at)
 }
