@@ -1023,3 +1023,309 @@ test "leads who are long gone don't hide that the guests need one more actor" wi
     expect ran == run_command("-", input: unrehearsed.join("\n"))
   })
 }
+
+test "times past the hour are read either way, and a gap may have nothing to spare" with scenarios {
+  with_tool(() => {
+    play = """
+      sides left, right, house
+      walk left to right: 1:00
+      walk left to house: 0:40
+      walk right to house: 0:40
+      costume coat: on 0:10 off 0:10
+      character Guard: coat
+      character Runner: coat
+      actor Anke: anyone
+      actor Bo: Runner
+      scene The gate
+        Guard: 58:00 left to 59:50 left
+        Runner: 60:00 left to 1:00:20 right
+        Guard: 1:00:30 right to 1:02:00 right
+        Guard: 1:02:40 house to 1:03:00 house
+      """
+    expect run_command("-", input: play) == printed(0, """
+      == The cast ==
+      Actor  On stage  Roles
+      Anke       4:00  Guard, Runner
+      Bo         0:00
+
+      No casting that works shares the stage time more evenly.
+
+      == Anke ==
+        Enter  From      Exit  To     As      In    Scene
+        58:00  left     59:50  left   Guard   coat  The gate
+               > 0:10 to spare
+      1:00:00  left   1:00:20  right  Runner  coat  The gate
+               > 0:10 to spare
+      1:00:30  right  1:02:00  right  Guard   coat  The gate
+               > walk to house (0:40), 0:00 to spare
+      1:02:40  house  1:03:00  house  Guard   coat  The gate
+
+      == Bo ==
+      No role tonight.
+
+      == The dresser ==
+      Nobody needs help tonight.
+      """)
+  })
+}
+
+test "a call is put off for a tighter change, if it still leaves a minute to spare" with scenarios {
+  with_tool(() => {
+    play = """
+      sides left, right
+      walk left to right: 0:30
+      costume coat: on 0:40 off 0:20, with dresser on 0:15 off 0:05
+      costume gown: on 0:40 off 0:20, with dresser on 0:15 off 0:05
+      costume corset: on 6:00 off 0:20, with dresser on 0:15 off 0:05
+      character Queen: coat
+      character Guard: coat
+      actor Anke: Queen
+      actor Bo: Guard
+      scene The ball
+        Queen: 0:00 left to 1:00 right
+        Guard: 0:00 left to 1:00 left
+        Guard: 2:00 left to 7:00 left, in gown
+        Queen: 3:10 right to 7:00 left, in corset
+      """
+    expect run_command("-", input: play) == printed(0, """
+      == The cast ==
+      Actor  On stage  Roles
+      Anke       4:50  Queen
+      Bo         6:00  Guard
+
+      No casting that works shares the stage time more evenly.
+
+      == Anke ==
+      Enter  From   Exit  To     As     In      Scene
+       0:00  left   1:00  right  Queen  coat    The ball
+               > change WITH THE DRESSER at right (1:50 to 2:10), 1:00 to spare
+       3:10  right  7:00  left   Queen  corset  The ball
+
+      == Bo ==
+      Enter  From  Exit  To    As     In    Scene
+       0:00  left  1:00  left  Guard  coat  The ball
+               > change WITH THE DRESSER at left (1:00 to 1:20), 0:40 to spare
+       2:00  left  7:00  left  Guard  gown  The ball
+
+      == The dresser ==
+      From  Until  Side   Actor  Change          To spare  Alone
+      1:00   1:20  left   Bo     coat to gown        0:40  0:00 to spare
+      1:50   2:10  right  Anke   coat to corset      1:00  4:10 late
+      """)
+  })
+}
+
+test "a looser change loses its help to a tighter one" with scenarios {
+  with_tool(() => {
+    play = """
+      sides left
+      costume coat: on 0:10 off 0:10, with dresser on 0:05 off 0:05
+      costume corset: on 4:50 off 0:10, with dresser on 0:15 off 0:05
+      costume gown: on 0:50 off 0:10, with dresser on 0:15 off 0:05
+      costume armor: on 0:50 off 0:10, with dresser on 0:35 off 0:05
+      character Queen: coat
+      character Duchess: coat
+      character Guard: coat
+      character Maid: coat
+      character Widow: coat
+      actor Anke: Queen
+      actor Bo: Duchess
+      actor Cem: Guard
+      actor Dana: Maid
+      actor Eli: Widow
+      scene The gate
+        Queen: 0:00 left to 1:00 left
+        Duchess: 0:00 left to 1:20 left
+        Guard: 0:00 left to 1:40 left
+        Maid: 0:00 left to 2:00 left
+        Widow: 0:00 left to 2:20 left
+      scene The ball
+        Duchess: 1:40 left to 5:00 left, in corset
+        Queen: 2:00 left to 5:00 left, in corset
+        Guard: 2:40 left to 5:00 left, in armor
+        Widow: 2:40 left to 5:00 left, in corset
+        Maid: 3:50 left to 5:00 left, in gown
+      """
+    expect run_command("-", input: play) == printed(0, """
+      == The cast ==
+      Actor  On stage  Roles
+      Anke       4:00  Queen
+      Bo         4:40  Duchess
+      Cem        4:00  Guard
+      Dana       3:10  Maid
+      Eli        4:40  Widow
+
+      No casting that works shares the stage time more evenly.
+
+      == Anke ==
+      Enter  From  Exit  To    As     In      Scene
+       0:00  left  1:00  left  Queen  coat    The gate
+               > change WITH THE DRESSER at left (1:00 to 1:20), 0:40 to spare
+       2:00  left  5:00  left  Queen  corset  The ball
+
+      == Bo ==
+      Enter  From  Exit  To    As       In      Scene
+       0:00  left  1:20  left  Duchess  coat    The gate
+               > change WITH THE DRESSER at left (1:20 to 1:40), 0:00 to spare
+       1:40  left  5:00  left  Duchess  corset  The ball
+
+      == Cem ==
+      Enter  From  Exit  To    As     In     Scene
+       0:00  left  1:40  left  Guard  coat   The gate
+               > change WITH THE DRESSER at left (1:40 to 2:20), 0:20 to spare
+       2:40  left  5:00  left  Guard  armor  The ball
+
+      == Dana ==
+      Enter  From  Exit  To    As    In    Scene
+       0:00  left  2:00  left  Maid  coat  The gate
+               > change (1:00), 0:50 to spare
+       3:50  left  5:00  left  Maid  gown  The ball
+
+      == Eli ==
+      Enter  From  Exit  To    As     In      Scene
+       0:00  left  2:20  left  Widow  coat    The gate
+               > change WITH THE DRESSER at left (2:20 to 2:40), 0:00 to spare
+       2:40  left  5:00  left  Widow  corset  The ball
+
+      == The dresser ==
+      From  Until  Side  Actor  Change          To spare  Alone
+      1:00   1:20  left  Anke   coat to corset      0:40  4:00 late
+      1:20   1:40  left  Bo     coat to corset      0:00  4:40 late
+      1:40   2:20  left  Cem    coat to armor       0:20  0:00 to spare
+      2:20   2:40  left  Eli    coat to corset      0:00  4:40 late
+      """)
+  })
+}
+
+test "a refusal counts a hire in the company, and among those who will play a role" with scenarios {
+  with_tool(() => {
+    play = """
+      sides left
+      costume coat: on 0:10 off 0:10
+      character Guard: coat
+      character Thief: coat
+      character Cook: coat
+      character Bear: coat
+      character Wolf: coat
+      actor Anke: anyone but Bear, Wolf
+      scene The kitchen
+        Guard: 0:00 left to 1:00 left
+        Thief: 0:10 left to 1:00 left
+        Cook: 0:59 left to 2:00 left
+      scene The yard
+        Cook: 3:00 left to 4:00 left
+      scene The forest
+        Bear: 9:00 left to 9:30 left
+        Wolf: 9:10 left to 9:40 left
+      """
+    expect run_command("--hire 1 -", input: play) == printed(1, """
+      The play can't be cast with 2 actors. These scenes are why.
+
+      == The kitchen ==
+      Enter  From  Exit  To    As     In    Scene
+       0:00  left  1:00  left  Guard  coat  The kitchen
+       0:10  left  1:00  left  Thief  coat  The kitchen
+       0:59  left  2:00  left  Cook   coat  The kitchen
+
+      At 0:59, 3 characters are on stage together: Guard, Thief and Cook.
+
+      == The forest ==
+      Enter  From  Exit  To    As    In    Scene
+       9:00  left  9:30  left  Bear  coat  The forest
+       9:10  left  9:40  left  Wolf  coat  The forest
+
+      At 9:10, 2 characters are on stage together: Bear and Wolf.
+      Only Hire 1 will play Bear and Wolf.
+
+      You need 1 more actor. Run again with --hire 2 for the plan.
+      """)
+  })
+}
+
+test "a role that's fixed to an unwilling actor is refused, and the advice says who"
+    with scenarios {
+  with_tool(() => {
+    play = """
+      sides left, right
+      walk left to right: 0:30
+      costume coat: on 0:10 off 0:10
+      character Guard: coat
+      character Queen: coat
+      actor Anke: anyone
+      actor Bo: anyone but Queen
+      cast Bo: Queen
+      scene The gate
+        Guard: 0:00 left to 1:00 left
+      scene The ball
+        Queen: 5:00 right to 9:00 right
+      """
+    expect run_command("-", input: play) == printed(1, """
+      The play can't be cast with 2 actors. These scenes are why.
+
+      == The ball ==
+      Enter  From   Exit  To     As     In    Scene
+       5:00  right  9:00  right  Queen  coat  The ball
+
+      Bo is cast as Queen.
+
+      Bo isn't willing to play Queen.
+      No number of actors would help, since these are fixed roles, or characters' own changes and walks.
+      Change the cast lines or the timings, and run again to check the rest of the play.
+      """)
+  })
+}
+
+test "a fixed role who is a second short for their own walk is sent to be retimed" with scenarios {
+  with_tool(() => {
+    play = """
+      sides left, right
+      walk left to right: 0:30
+      costume coat: on 0:10 off 0:10
+      character Guard: coat
+      character Queen: coat
+      actor Anke: anyone
+      actor Bo: anyone
+      cast Bo: Guard
+      scene The gate
+        Guard: 0:00 left to 1:00 left
+        Guard: 1:29 right to 2:00 right
+      scene The ball
+        Queen: 5:00 right to 9:00 right
+      """
+    expect run_command("-", input: play) == printed(1, """
+      The play can't be cast with 2 actors. These scenes are why.
+
+      == The gate ==
+      Enter  From   Exit  To     As     In    Scene
+       0:00  left   1:00  left   Guard  coat  The gate
+       1:29  right  2:00  right  Guard  coat  The gate
+
+      Bo is cast as Guard.
+
+      Change and walk    At   Gap  Alone  With dresser
+      Guard to Guard   1:00  0:29   0:30          0:30  0:01 short
+
+      No number of actors would help, since these are characters' own changes and walks.
+      Give them more time or quicker costumes, and run again to check the rest of the play.
+      """)
+  })
+}
+
+test "a walk that a detour beats ends with 2, and says how long the detour takes" with scenarios {
+  with_tool(() => {
+    play = """
+      sides left, right, house
+      walk left to right: 1:21
+      walk left to house: 0:40
+      walk right to house: 0:40
+      costume coat: on 0:10 off 0:10
+      character Guard: coat
+      actor Anke: anyone
+      scene The gate
+        Guard: 0:00 left to 1:00 left
+      """
+    expect run_command("-", input: play) == refusal(
+      "the walk from left to right is given as 1:21, but only takes 1:20 by way of house"
+    )
+  })
+}

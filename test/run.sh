@@ -90,7 +90,7 @@ awk 'BEGIN {
   }
 }' > chorus.play
 expect_exit 4 chorus.play
-grep -q 'there may be one' err
+grep -q 'there may be one: try a larger --effort' err
 expect_exit 4 chorus.play --margin most
 
 # In 10:10 they fit with 0:10 to spare, and the search gives up on every margin that's wider.
