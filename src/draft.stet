@@ -1,11 +1,11 @@
 // A casting that's partly made.
-import ./dresser
 import ./effort { Effort }
 import ./gap { Gap }
 import ./plan { Casting }
 import ./play { ActorId, CharacterId }
 import ./puzzle { Puzzle }
 import ./timing { Pinch }
+import ./round
 
 pub type Draft {
   pub readonly puzzle: read Puzzle,
@@ -118,7 +118,7 @@ pub fn Draft.changes_still_fit(self, role: CharacterId, edit effort: Effort) -> 
     gaps.push(pinch.gap)
   }
 
-  dresser.schedule(@puzzle.play.walks, gaps, edit effort) is not none
+  round.schedule(@puzzle.play.walks, gaps, edit effort) is not none
 }
 
 pub fn Draft.casting(self) -> Casting {

@@ -1,172 +1,7 @@
 import random { Rng }
-import ./effort { OutOfEffort }
+import ./changes { brief, can_follow, change, crossing, is_round, ready_after }
 import ./model
 import ./play { Cue }
-
-const crossing: Walks = [[0, 30], [30, 0]]
-
-// A change that takes 60 seconds alone and 20 with help. Each cue is a time and a side.
-fn change(id: Size, exit: (Int, SideId), entrance: (Int, SideId)) -> Gap {
-  Gap {
-    from: id,
-    to: id,
-    exit: Cue { at: exit.0, side: exit.1 },
-    entrance: Cue { at: entrance.0, side: entrance.1 },
-    walk: crossing[exit.1][entrance.1],
-    change_alone: 60,
-    change_helped: 20,
-  }
-}
-
-fn brief(calls: [Call]) -> Text {
-  calls.map(call => "#{call.to} side {call.side} at {call.start}").join(", ")
-}
-
-fn round_for(gaps: [Gap]) -> Text? {
-  var effort = Effort(1_000_000)
-  brief(try schedule(crossing, gaps, edit effort))
-}
-
-test "two changes on one side take turns" {
-  first = change(1, (0, 0), (20, 0))
-  expect round_for([change(2, (0, 0), (40, 0)), first]) == "#1 side 0 at 0, #2 side 0 at 20"
-  expect round_for([change(2, (0, 0), (39, 0)), first]) is none
-}
-
-test "the dresser's own walk counts" {
-  first = change(1, (0, 0), (20, 0))
-  expect round_for([first, change(2, (20, 1), (70, 1))]) == "#1 side 0 at 0, #2 side 1 at 50"
-  expect round_for([first, change(2, (20, 1), (69, 1))]) is none
-}
-
-test "a lull that's a second shorter than the walk doesn't end a rush" {
-  first = change(1, (0, 0), (20, 0))
-  expect round_for([first, change(2, (50, 1), (70, 1))]) == "#1 side 0 at 0, #2 side 1 at 50"
-  expect round_for([first, change(2, (49, 1), (70, 1))]) == "#1 side 0 at 0, #2 side 1 at 50"
-  expect round_for([first, change(2, (49, 1), (69, 1))]) is none
-}
-
-test "an actor walks first if the dresser is at the entrance" {
-  expect round_for([change(1, (0, 0), (20, 0)), change(2, (0, 1), (50, 0))])
-    == "#1 side 0 at 0, #2 side 0 at 30"
-}
-
-test "a less urgent change goes first while the urgent one's actor is on stage" {
-  expect round_for([change(1, (25, 0), (45, 0)), change(2, (0, 0), (55, 0))])
-    == "#2 side 0 at 0, #1 side 0 at 25"
-}
-
-test "a long evening of separate changes takes little effort" {
-  expect round_for(
-    List.filled_by(2000, id => change(id, (50 * id, id % 2), (50 * id + 20, id % 2)))
-  ) is not none
-}
-
-test "running out of effort isn't mistaken for a no" {
-  expect round_for(List.filled_by(30, id => change(id, (0, 0), (599, 0)))) fails OutOfEffort {}
-}
-
-// Tries every order and every side, with no shortcuts.
-fn some_order_works(walks: Walks, gaps: [Gap], last: (Int, SideId)?) -> Bool {
-  for index, gap in gaps {
-    for side in [gap.exit.side, gap.entrance.side] {
-      var start: Int = gap.exit.at + walks[gap.exit.side][side]
-      if last is some((free, place)) { start = max(start, free + walks[place][side]) }
-      end = start + gap.change_helped
-      if end + walks[side][gap.entrance.side] > gap.entrance.at { continue }
-      if some_order_works(walks, gaps[..index] + gaps[index + 1..], (end, side)) { return true }
-    }
-  }
-
-  gaps.is_empty()
-}
-
-test "a round is found exactly when there is one" (seed: u64) {
-  var rng = random.new(seed)
-  gaps = List.filled_by(rng.below(7), id => {
-    leaves = 5 * rng.below(30)
-    change(id, (leaves, rng.below(2)), (leaves + 50 + 5 * rng.below(10), rng.below(2)))
-  })
-
-  expect (round_for(gaps) is not none) == some_order_works(crossing, gaps, none)
-}
-
-// Makes a few gaps that a free dresser could serve, each with up to `slack` seconds to spare.
-fn random_gaps(walks: Walks, slack: Int, edit rng: Rng) -> List<Gap> {
-  List.filled_by(rng.between(2, 6), id => {
-    exit = Cue { at: rng.below(40), side: rng.below(3) }
-    side = rng.below(3)
-    walk = walks[exit.side][side]
-    change_helped = rng.below(6)
-    entrance = Cue { at: exit.at + walk + change_helped + rng.between(0, slack), side }
-    change_alone = change_helped + rng.below(16)
-    Gap { from: id, to: id, exit, entrance, walk, change_alone, change_helped }
-  })
-}
-
-// Returns when the actor gets to the entrance, or none if this isn't a call that they can make.
-fn ready_after(walks: Walks, gap: Gap, call: Call) -> Int? {
-  is_on_the_way = call.side == gap.exit.side or call.side == gap.entrance.side
-  is_in_time = gap.exit.at + walks[gap.exit.side][call.side] <= call.start
-  if not (is_on_the_way and is_in_time) or call.end - call.start != gap.change_helped {
-    return none
-  }
-
-  ready: Int = call.end + walks[call.side][gap.entrance.side]
-  if ready <= gap.entrance.at { ready } else { none }
-}
-
-fn can_follow(walks: Walks, first: Call, second: Call) -> Bool {
-  first.end + walks[first.side][second.side] <= second.start
-}
-
-// Each gap's `to` has to be its position in `gaps`.
-fn is_round(walks: Walks, gaps: [Gap], calls: [Call]) -> Bool {
-  calls.all(call => ready_after(walks, gaps[call.to], call) is not none)
-    and every i in 1..calls.size { can_follow(walks, calls[i - 1], calls[i]) }
-}
-
-test "on three sides, a round is found exactly when there is one, and works to the second" {
-  var found = 0
-  for seed in 0..3000 {
-    var rng = random.new(seed), effort = Effort(1_000_000)
-    walks = model.random_walks(edit rng)
-    gaps = random_gaps(walks, rng.below(12), edit rng)
-    round = schedule(walks, gaps, edit effort)
-    expect (round is not none) == some_order_works(walks, gaps, none)
-    if round is some(calls) {
-      expect calls.map(call => call.to).sorted() == gaps.map(gap => gap.to)
-      expect is_round(walks, gaps, calls)
-      found += 1
-    }
-  }
-
-  expect 600 < found < 2400  // Both answers have to be common for this test to mean much.
-}
-
-test "a round that leaves each gap what it's owed is found exactly when there is one" {
-  var found = 0
-  for seed in 0..3000 {
-    var rng = random.new(seed), effort = Effort(1_000_000)
-    walks = model.random_walks(edit rng)
-    bare = random_gaps(walks, rng.below(12), edit rng)
-
-    // Each entrance is later by just what its gap is owed, so the dresser's job is the same.
-    gaps = bare.map(gap => {
-      owed = rng.below(30)
-      Gap { ..gap, owed, entrance: Cue { ..gap.entrance, at: gap.entrance.at + owed } }
-    })
-
-    round = schedule(walks, gaps, edit effort)
-    expect (round is not none) == some_order_works(walks, bare, none)
-    if round is some(calls) {
-      expect calls.size == gaps.size and is_round(walks, bare, calls)
-      found += 1
-    }
-  }
-
-  expect 600 < found < 2400
-}
 
 fn with_spare_help(gaps: [Gap], take calls: List<Call>) -> Text {
   add_spare_help(crossing, gaps, edit calls)
@@ -270,7 +105,7 @@ test "a quick change never goes without help for calls that could comfortably wa
     var rng = random.new(seed), effort = Effort(1_000_000)
     walks = model.random_walks(edit rng)
     gaps = gaps_with_corsets(walks, edit rng)
-    needed = schedule(walks, gaps.filter(gap => leeway(gap) < 0), edit effort) else continue
+    needed = round.schedule(walks, gaps.filter(gap => leeway(gap) < 0), edit effort) else continue
     var calls = copy needed
     add_spare_help(walks, gaps, edit calls)
     expect is_round(walks, gaps, calls)
@@ -301,7 +136,7 @@ test "a change with under a minute to spare goes without help only for one that'
     var rng = random.new(seed), effort = Effort(1_000_000)
     walks = model.random_walks(edit rng)
     gaps = busy_gaps(walks, edit rng)
-    needed = schedule(walks, gaps.filter(gap => leeway(gap) < 0), edit effort) else continue
+    needed = round.schedule(walks, gaps.filter(gap => leeway(gap) < 0), edit effort) else continue
     var calls = copy needed
     add_spare_help(walks, gaps, edit calls)
     expect is_round(walks, gaps, calls)
@@ -398,7 +233,8 @@ test "a round only changes if a tight call can move, and free time still goes to
     var rng = random.new(seed), effort = Effort(1_000_000)
     walks = model.random_walks(edit rng)
     gaps = gaps_with_corsets(walks, edit rng)
-    var before = schedule(walks, gaps.filter(gap => leeway(gap) < 0), edit effort) else continue
+    var before =
+      round.schedule(walks, gaps.filter(gap => leeway(gap) < 0), edit effort) else continue
     add_spare_help(walks, gaps, edit before)
     var calls = copy before
     ease_tight_calls(walks, gaps, edit calls)

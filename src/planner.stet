@@ -12,6 +12,7 @@ import ./play { ActorId, Play }
 import ./puzzle { Puzzle }
 import ./search
 import ./timing { Timing }
+import ./round
 
 pub type Verdict =
   | cast(plan: Plan, is_most_even: Bool, widest: Widest?)
@@ -95,11 +96,8 @@ fn dress(play: Play, casting: [ActorId], steps: Int) -> Plan {
 
   gaps = gap.of_casting(play, casting)
   var effort = Effort(steps)
-  var calls = dresser.schedule(
-    play.walks,
-    gaps.filter(each => each.need() == :dresser),
-    edit effort,
-  ) else panic("the search only keeps a casting that the dresser can serve")
+  var calls = round.schedule(play.walks, gaps.filter(each => each.need() == :dresser), edit effort)
+    else panic("the search only keeps a casting that the dresser can serve")
   dresser.add_spare_help(play.walks, gaps, edit calls)
   dresser.ease_tight_calls(play.walks, gaps, edit calls)
   Plan.checked(play, casting, calls) else panic("the search proposed a plan that breaks a rule")
