@@ -3,9 +3,20 @@ import ./changes { brief, can_follow, change, crossing, is_round, ready_after }
 import ./model
 import ./play { Cue }
 
-fn with_spare_help(gaps: [Gap], take calls: List<Call>) -> Text {
-  add_spare_help(crossing, gaps, edit calls)
-  brief(calls)
+fn after_spare_help(walks: Walks, gaps: [Gap], calls: [Call]) -> List<Call> {
+  var diary = Diary(walks, gaps, calls)
+  diary.add_spare_help()
+  diary.calls
+}
+
+fn after_easing(walks: Walks, gaps: [Gap], calls: [Call]) -> List<Call> {
+  var diary = Diary(walks, gaps, calls)
+  diary.ease_tight_calls()
+  diary.calls
+}
+
+fn with_spare_help(gaps: [Gap], calls: [Call]) -> Text {
+  brief(after_spare_help(crossing, gaps, calls))
 }
 
 test "spare help goes to the tighter of two changes, and not to a leisurely one" {
@@ -106,8 +117,7 @@ test "a quick change never goes without help for calls that could comfortably wa
     walks = model.random_walks(edit rng)
     gaps = gaps_with_corsets(walks, edit rng)
     needed = round.schedule(walks, gaps.filter(gap => leeway(gap) < 0), edit effort) else continue
-    var calls = copy needed
-    add_spare_help(walks, gaps, edit calls)
+    calls = after_spare_help(walks, gaps, needed)
     expect is_round(walks, gaps, calls)
     put_off += count_put_off(walks, gaps, needed, calls)
     for gap in gaps.filter(each => 0 <= leeway(each) < 60) {
@@ -137,8 +147,7 @@ test "a change with under a minute to spare goes without help only for one that'
     walks = model.random_walks(edit rng)
     gaps = busy_gaps(walks, edit rng)
     needed = round.schedule(walks, gaps.filter(gap => leeway(gap) < 0), edit effort) else continue
-    var calls = copy needed
-    add_spare_help(walks, gaps, edit calls)
+    calls = after_spare_help(walks, gaps, needed)
     expect is_round(walks, gaps, calls)
     expect calls.filter(call => leeway(gaps[call.to]) < 0) == needed
 
@@ -160,10 +169,7 @@ test "a change with under a minute to spare goes without help only for one that'
   expect helped > 1000 and crowded_out > 300
 }
 
-fn eased(gaps: [Gap], take calls: List<Call>) -> Text {
-  ease_tight_calls(crossing, gaps, edit calls)
-  brief(calls)
-}
+fn eased(gaps: [Gap], calls: [Call]) -> Text { brief(after_easing(crossing, gaps, calls)) }
 
 fn call_at(id: Size, start: Int) -> Call {
   Call { from: id, to: id, side: 0, start, end: start + 20 }
@@ -233,11 +239,9 @@ test "a round only changes if a tight call can move, and free time still goes to
     var rng = random.new(seed), effort = Effort(1_000_000)
     walks = model.random_walks(edit rng)
     gaps = gaps_with_corsets(walks, edit rng)
-    var before =
-      round.schedule(walks, gaps.filter(gap => leeway(gap) < 0), edit effort) else continue
-    add_spare_help(walks, gaps, edit before)
-    var calls = copy before
-    ease_tight_calls(walks, gaps, edit calls)
+    needed = round.schedule(walks, gaps.filter(gap => leeway(gap) < 0), edit effort) else continue
+    before = after_spare_help(walks, gaps, needed)
+    calls = after_easing(walks, gaps, before)
     expect (calls != before) == before.any(call => could_move(walks, gaps, before, call))
     if calls == before { continue }
 

@@ -12,7 +12,6 @@ import ./play { ActorId, Play }
 import ./puzzle { Puzzle }
 import ./search
 import ./timing { Timing }
-import ./round
 
 pub type Verdict =
   | cast(plan: Plan, is_most_even: Bool, widest: Widest?)
@@ -94,11 +93,8 @@ fn diagnose(play: Play, timing: Timing, steps: Int) -> Verdict {
 fn dress(play: Play, casting: [ActorId], steps: Int) -> Plan {
   claim if succeeds { result.play == play }
 
-  gaps = gap.of_casting(play, casting)
   var effort = Effort(steps)
-  var calls = round.schedule(play.walks, gaps.filter(each => each.need() == :dresser), edit effort)
+  calls = dresser.calls_for(play.walks, gap.of_casting(play, casting), edit effort)
     else panic("the search only keeps a casting that the dresser can serve")
-  dresser.add_spare_help(play.walks, gaps, edit calls)
-  dresser.ease_tight_calls(play.walks, gaps, edit calls)
   Plan.checked(play, casting, calls) else panic("the search proposed a plan that breaks a rule")
 }
