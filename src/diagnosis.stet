@@ -2,10 +2,10 @@
 import unicode
 import ./clock { show }
 import ./gap { Gap }
-import ./hiring { Remedy }
 import ./margins { Widest }
 import ./obstacles { Obstacle }
 import ./play { ActorId, AppearanceId, CharacterId, Play }
+import ./remedies { FixedRole, Remedy }
 import ./sheets
 
 // `hired` is how many of the play's actors came from --hire.
@@ -20,7 +20,7 @@ pub fn write(
   margin = if play.margin > 0 { " and a margin of {show(play.margin)}" } else { "" }
   var report = "The play can't be cast with {company}{margin}. These scenes are why.\n"
   for obstacle in obstacles { report += "\n{explain(play, obstacle)}" }
-  report += "\n{advice(play, obstacles, remedy, hired)}\n"
+  report += "\n{advice(play, remedy, hired)}\n"
   if narrower is some(widest) {
     report += "Or run with --margin {sheets.widest_margin(widest)}\n"
   }
@@ -28,32 +28,29 @@ pub fn write(
   report
 }
 
-fn advice(play: Play, obstacles: [Obstacle], remedy: Remedy, hired: Size) -> Text {
+fn advice(play: Play, remedy: Remedy, hired: Size) -> Text {
   match remedy {
-    :hire(count) =>
+    :hire(:exactly(count)) =>
       "You need {more_actors(count)}. Run again with --hire {hired + count} for the plan."
-    :hire_at_most(count) =>
+    :hire(:at_most(count)) =>
       "You need at most {more_actors(count)}. Run again with --hire {hired + count} for the plan,\n"
         + "or with a larger --effort to see whether fewer would do."
-    :recast => "{unwilling_actors(play, obstacles)}No number of actors would help, "
+    :hire(:unknown) => "It isn't known yet whether more actors would help. Try a larger --effort."
+    :recast(unwilling) => "{unwilling_lines(play, unwilling)}No number of actors would help, "
       + "since these are fixed roles, or characters' own changes and walks.\n"
       + "Change the cast lines or the timings, and run again to check the rest of the play."
     :restage =>
       "No number of actors would help, since these are characters' own changes and walks.\n"
         + "Give them more time or quicker costumes, and run again to check the rest of the play."
-    :unknown => "It isn't known yet whether more actors would help. Try a larger --effort."
   }
 }
 
 // The sections don't say who will play a fixed role, so nothing else would show this.
-fn unwilling_actors(play: Play, obstacles: [Obstacle]) -> Text {
-  blamed = obstacles.flat_map(obstacle => obstacle)
+fn unwilling_lines(play: Play, unwilling: [FixedRole]) -> Text {
   var lines = ""
-  for id, actor in play.actors {
-    for role in fixed_roles(play, blamed, id) {
-      if actor.will_play(role) { continue }
-      lines += "{actor.name} isn't willing to play {play.characters[role]}.\n"
-    }
+  for fixed in unwilling {
+    actor = play.actors[fixed.actor]
+    lines += "{actor.name} isn't willing to play {play.characters[fixed.role]}.\n"
   }
 
   lines

@@ -19,11 +19,12 @@ fn advice_for(remedy: Remedy, narrower: Widest? = none) -> Text {
 }
 
 test "the advice is no surer than the search was" {
-  expect advice_for(:hire(2)) == "You need 2 more actors. Run again with --hire 5 for the plan.\n"
-  expect advice_for(:hire_at_most(2))
+  expect advice_for(:hire(:exactly(2)))
+    == "You need 2 more actors. Run again with --hire 5 for the plan.\n"
+  expect advice_for(:hire(:at_most(2)))
     == "You need at most 2 more actors. Run again with --hire 5 for the plan,\n"
       + "or with a larger --effort to see whether fewer would do.\n"
-  expect advice_for(:unknown)
+  expect advice_for(:hire(:unknown))
     == "It isn't known yet whether more actors would help. Try a larger --effort.\n"
   expect advice_for(:restage)
     == "No number of actors would help, since these are characters' own changes and walks.\n"
@@ -31,7 +32,8 @@ test "the advice is no surer than the search was" {
 }
 
 test "a narrower margin comes last, and is no surer than the search was" {
-  remedy = each(Remedy.hire(2), :hire_at_most(2), :restage, :recast, :unknown)
+  remedy =
+    each(Remedy.hire(:exactly(2)), :hire(:at_most(2)), :hire(:unknown), :recast([]), :restage)
   expect advice_for(remedy, Widest { margin: 0, is_certain: true })
     == advice_for(remedy) + "Or run with --margin 0:00, the widest that works.\n"
   expect advice_for(remedy, Widest { margin: 5, is_certain: false })
@@ -49,7 +51,7 @@ test "own changes and walks only get all the blame if an actor for each characte
   for seed in 0..1000 {
     play = Company.rehearsed.play(seed)
     :impossible(blamed, remedy, _) = planner.decide(play, 1_000_000) else continue
-    if remedy is not (:restage | :recast) { continue }
+    if remedy is not (:restage | :recast(_)) { continue }
     printed = write(play, blamed, remedy, none, 0)
     if printed.contains("since these are characters' own") {
       expect blamed.all(obstacle => fails_with_an_actor_each(model.excerpt(play, obstacle)))
@@ -254,7 +256,7 @@ fn check_diagnosis(play: Play, blamed: [Obstacle]) -> Text {
     expected += expected_offers(play, appearances) + expected_changes(play, appearances)
   }
 
-  printed = write(play, blamed, :unknown, none, 0)
+  printed = write(play, blamed, :hire(:unknown), none, 0)
   lines = printed.lines().filter(line => line != "").map(line => line.words().list().join(" "))
   expect lines[..lines.size - 1] == expected
   printed

@@ -5,12 +5,10 @@ import ./puzzle { Puzzle }
 import ./search { Answer }
 import ./timing { Timing }
 
-pub type Remedy =
-  | hire(Size)          // This many are enough, and no fewer are.
-  | hire_at_most(Size)  // This many are enough, but the search gave up on one fewer.
-  | restage             // No number of actors is enough.
-  | recast              // Nor is it here, but the cast lines may be why.
-  | unknown
+pub type Hires =
+  | exactly(Size)  // This many are enough, and no fewer are.
+  | at_most(Size)  // This many are enough, but the search gave up on one fewer.
+  | unknown        // The search gave up, even with a hire for every character.
 
 // Returns the play with more actors, who will play anyone.
 pub fn with_hires(play: Play, count: Size) -> Play {
@@ -31,21 +29,22 @@ pub fn with_hires(play: Play, count: Size) -> Play {
   Play { ..play, actors }
 }
 
-// The play has to be one that its company can't cast. `steps` is the effort for each search.
-pub fn remedy(play: Play, timing: Timing, steps: Int) -> Remedy {
+// Returns none if no number of actors is enough. The play has to be one that its company can't
+// cast. `steps` is the effort for each search.
+pub fn fewest(play: Play, timing: Timing, steps: Int) -> Hires? {
   // A number is only promised if one fewer was ruled out, and never because a search gave up.
   claim match result {
-    :hire(count) => try_hiring(play, timing, count, steps) == :possible
+    some(:exactly(count)) => try_hiring(play, timing, count, steps) == :possible
       and (count <= 1 or try_hiring(play, timing, count - 1, steps) == :impossible)
-    :hire_at_most(count) => try_hiring(play, timing, count, steps) == :possible
+    some(:at_most(count)) => try_hiring(play, timing, count, steps) == :possible
       and count > 1
       and try_hiring(play, timing, count - 1, steps) == :unknown
-    :restage | :recast => try_hiring(play, timing, play.characters.size, steps) == :impossible
-    :unknown => try_hiring(play, timing, play.characters.size, steps) == :unknown
+    some(:unknown) => try_hiring(play, timing, play.characters.size, steps) == :unknown
+    none => try_hiring(play, timing, play.characters.size, steps) == :impossible
   }
 
   // No smaller number is passed over. Each was searched in vain, or a larger one was ruled out.
-  claim if result is :hire_at_most(count) {
+  claim if result is some(:at_most(count)) {
     every fewer in 1..count {
       try_hiring(play, timing, fewer, steps) != :possible
         or any more in fewer + 1..count { try_hiring(play, timing, more, steps) == :impossible }
@@ -55,7 +54,7 @@ pub fn remedy(play: Play, timing: Timing, steps: Int) -> Remedy {
   var enough = play.characters.size
   match try_hiring(play, timing, enough, steps) {
     :possible => {}
-    :impossible => return :restage
+    :impossible => return none
     :unknown => return :unknown
   }
 
@@ -91,8 +90,8 @@ pub fn remedy(play: Play, timing: Timing, steps: Int) -> Remedy {
   hire_between(too_few, enough)
 }
 
-fn hire_between(too_few: Size, enough: Size) -> Remedy {
-  if enough - too_few > 1 { :hire_at_most(enough) } else { :hire(enough) }
+fn hire_between(too_few: Size, enough: Size) -> Hires {
+  if enough - too_few > 1 { :at_most(enough) } else { :exactly(enough) }
 }
 
 fn try_hiring(play: Play, timing: Timing, count: Size, steps: Int) -> Answer {

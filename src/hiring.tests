@@ -6,13 +6,13 @@ test "the hires are enough, and one fewer wouldn't be" {
     play = model.small_play(seed)
     if model.can_be_cast(play) { continue }
 
-    found = remedy(play, Timing(play), 1_000_000)
-    if found is :hire(count) {
+    found = fewest(play, Timing(play), 1_000_000)
+    if found is some(:exactly(count)) {
       expect model.can_be_cast(with_hires(play, count))
       expect not model.can_be_cast(with_hires(play, count - 1))
     } else {
       // The hires will play anyone, so the company's own actors add nothing to them.
-      expect found == :restage
+      expect found is none
       expect not model.can_be_cast(with_hires(Play { ..play, actors: [] }, play.characters.size))
     }
   }
@@ -22,15 +22,12 @@ test "choosy actors need as many hires as trying every casting does" {
   var counts = Set<Size>()
   for seed in 0..300 {
     play = Company.choosy.play(seed)
-    fewest = model.fewest_hires(play)
-    if fewest == 0 { continue }
+    needed = model.fewest_hires(play)
+    if needed == 0 { continue }
 
-    expect remedy(play, Timing(play), 1_000_000) == match fewest {
-      some(count) => :hire(count)
-      none => :restage
-    }
+    expect fewest(play, Timing(play), 1_000_000) == needed.map(count => Hires.exactly(count))
 
-    if fewest is some(count) { counts.add(count) }
+    if needed is some(count) { counts.add(count) }
   }
 
   expect counts.has(1) and counts.has(2) and counts.has(3)
@@ -41,19 +38,19 @@ test "whenever the effort runs out, what's promised is still true" {
   var doubtful = 0, unknown = 0
   for seed in 0..300 {
     play = company.play(seed)
-    fewest = model.fewest_hires(play)
-    if fewest == 0 { continue }
+    needed = model.fewest_hires(play)
+    if needed == 0 { continue }
 
     timing = Timing(play)
     for steps in 0..4000 by 200 {
-      match remedy(play, timing, steps) {
-        :hire(count) => expect fewest == count
-        :hire_at_most(count) => {
-          expect fewest is some(needed) and needed <= count
+      match fewest(play, timing, steps) {
+        some(:exactly(count)) => expect needed == count
+        some(:at_most(count)) => {
+          expect needed is some(least) and least <= count
           doubtful += 1
         }
-        :restage | :recast => expect fewest is none
-        :unknown => unknown += 1
+        none => expect needed is none
+        some(:unknown) => unknown += 1
       }
     }
   }
@@ -67,12 +64,12 @@ test "a search that gives up on seven hires doesn't hide that one is enough" {
   play = parser.parse(farce.utf8_lossy())
   steps = 20_000_000
   expect try_hiring(play, Timing(play), 7, steps) == :unknown
-  expect remedy(play, Timing(play), steps) == :hire(1)
+  expect fewest(play, Timing(play), steps) == :exactly(1)
 }
 
 test "with no effort, no number is promised" (seed: Int) {
   play = Play { ..model.small_play(seed), actors: [] }
-  expect remedy(play, Timing(play), 0) == :unknown
+  expect fewest(play, Timing(play), 0) == :unknown
 }
 
 test "later hires get new names" {

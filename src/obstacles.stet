@@ -1,5 +1,5 @@
 // Narrows a play that can't be cast down to the moments that are to blame.
-import ./play { ActorId, AppearanceId, Play, SceneId }
+import ./play { AppearanceId, Play, SceneId }
 import ./puzzle { Puzzle }
 import ./search { Answer }
 import ./timing { Timing }
@@ -31,22 +31,6 @@ pub fn find(play: Play, timing: Timing, steps: Int) -> List<Obstacle> {
   // If every search gave up, all that's known is that the play as a whole can't be cast.
   if obstacles.is_empty() { obstacles.push(play.all_appearances()) }
   obstacles
-}
-
-// Returns true if the cast lines may be why no hire would help with an obstacle. `play` has to have
-// a hire for every character.
-pub fn may_be_miscast(play: Play, timing: Timing, obstacle: [AppearanceId], steps: Int) -> Bool {
-  var named = Set<ActorId>()
-  for role in Set.of(obstacle.map(id => play.appearances[id].character)) {
-    actor = play.fixed.get(role) else continue
-    if not named.add(actor) or not play.actors[actor].will_play(role) { return true }
-  }
-
-  if named.is_empty() { return false }
-
-  // An actor for each role isn't always enough, since one may have to cross the stage as another.
-  unfixed = Play { ..play, fixed: Map() }
-  not Judge { play: unfixed, timing, steps }.rules_out(obstacle)
 }
 
 type Judge { play: read Play, timing: read Timing, steps: Int }

@@ -75,20 +75,3 @@ test "each crowded scene is named" {
     """)
   expect find(play, Timing(play), 1_000_000) == [[0, 1], [3, 4]]
 }
-
-test "cast lines are only cleared by a search that ends, unless the obstacle has no fixed role" {
-  (cast_line, steps) = (each("", "cast Anke: Thief", "cast Anke: Guard"), each(0, 1_000_000))
-  play = samples.on_stage("""
-    character Guard: coat
-    character Thief: coat
-    actor Anke: anyone
-    actor Bo: anyone
-    {cast_line}
-    scene One
-      Guard: 0:00 left to 1:00 left
-      Guard: 1:29 right to 2:00 right
-      Thief: 5:00 left to 6:00 left
-    """)
-  expect may_be_miscast(play, Timing(play), [0, 1], steps)
-    == (steps == 0 and cast_line == "cast Anke: Guard")
-}

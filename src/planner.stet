@@ -4,12 +4,13 @@ import ./clock { Seconds }
 import ./dresser
 import ./effort { Effort }
 import ./gap
-import ./hiring { Remedy }
+import ./hiring
 import ./margins { Widest }
 import ./obstacles { Obstacle }
 import ./plan { Plan }
 import ./play { ActorId, Play }
 import ./puzzle { Puzzle }
+import ./remedies { Remedy }
 import ./search
 import ./timing { Timing }
 
@@ -77,17 +78,18 @@ pub fn decide_with_most_margin(play: Play, steps: Int) -> Verdict {
 }
 
 fn diagnose(play: Play, timing: Timing, steps: Int) -> Verdict {
-  // Each number of hires gets the effort that a run with that many would.
-  remedy = hiring.remedy(play, timing, steps)
-
-  // If hiring can't help, the scenes to show are those that would defeat any company.
-  company = hiring.with_hires(play, if remedy == :restage { play.characters.size } else { 0 })
   share = steps / 20  // Explaining takes many searches, so each gets less.
-  blamed = obstacles.find(company, timing, share)
-  is_miscast = remedy == :restage
-    and blamed.any(obstacle => obstacles.may_be_miscast(company, timing, obstacle, steps))
   narrower = margins.widest_below(play, play.margin, steps)
-  :impossible(blamed, if is_miscast { :recast } else { remedy }, narrower)
+
+  // Each number of hires gets the effort that a run with that many would.
+  if hiring.fewest(play, timing, steps) is some(hires) {
+    return :impossible(obstacles.find(play, timing, share), :hire(hires), narrower)
+  }
+
+  // Hiring can't help, so the scenes to show are those that would defeat any company.
+  largest = hiring.with_hires(play, play.characters.size)
+  blamed = obstacles.find(largest, timing, share)
+  :impossible(blamed, remedies.beyond_hiring(largest, timing, blamed, steps), narrower)
 }
 
 fn dress(play: Play, casting: [ActorId], steps: Int) -> Plan {

@@ -55,14 +55,14 @@ test "whenever the effort runs out, a play that can't be cast gets true advice o
       excerpts = blamed.map(obstacle => model.excerpt(play, obstacle))
       expect not excerpts.is_empty() and not excerpts.any(excerpt => model.can_be_cast(excerpt))
       match remedy {
-        :hire(count) => expect fewest == count
-        :hire_at_most(count) => expect fewest is some(needed) and needed <= count
-        :restage | :recast => {
+        :hire(:exactly(count)) => expect fewest == count
+        :hire(:at_most(count)) => expect fewest is some(needed) and needed <= count
+        :restage | :recast(_) => {
           // Only the scenes that no hire would help are shown.
           expect fewest is none and excerpts.all(excerpt => model.fewest_hires(excerpt) is none)
           restaged += 1
         }
-        :unknown => expect steps < plenty
+        :hire(:unknown) => expect steps < plenty
       }
     }
   }
@@ -140,12 +140,12 @@ test "the advice is the fewest hires that get a plan with the same effort" {
     play = Play { ..written, actors: rng.sample(written.actors, rng.below(7)) }
     steps = rng.between(50_000, 1_500_000)
     verdict = decide(play, steps) catch _ { continue }
-    :impossible(_, :hire(advised) | :hire_at_most(advised), _) = verdict else continue
+    :impossible(_, :hire(:exactly(advised) | :at_most(advised)), _) = verdict else continue
     for count in 1..=advised {
       expect gets_plan(hiring.with_hires(play, count), steps) == (count == advised)
     }
 
-    doubtful += Int(verdict is :impossible(_, :hire_at_most(_), _))
+    doubtful += Int(verdict is :impossible(_, :hire(:at_most(_)), _))
   }
 
   expect doubtful > 5
@@ -167,7 +167,7 @@ test "a crowded scene is named, even if there's no effort to count the hires" {
       Guard: 2:00 left to 3:00 left
       Thief: 2:00 left to 3:00 left
     """)
-  expect decide(play, 0) == :impossible([[1, 2]], :unknown, none)
+  expect decide(play, 0) == :impossible([[1, 2]], :hire(:unknown), none)
 }
 
 test "a play for six actors and thirty-one characters that has a plan gets one" {
@@ -199,8 +199,8 @@ test "if some of those six drop out, no more hires are demanded than have left" 
     known = planted.plan(seed).play
     play = Play { ..known, actors: known.actors[left..] }
     :impossible(_, remedy, _) = decide(play, 3_000_000) else continue
-    expect remedy is not (:restage | :recast)
-    if remedy is :hire(count) {
+    expect remedy is not (:restage | :recast(_))
+    if remedy is :hire(:exactly(count)) {
       expect count <= left
       demanded += 1
     }
@@ -335,7 +335,7 @@ test "cast lines for roles that are far from the trouble don't change the refusa
 
     script = leads + shortage.party(size, edit rng)
     verdict = decide(samples.on_stage(script), 200_000_000)
-    expect verdict is :impossible(_, :hire(1), _)
+    expect verdict is :impossible(_, :hire(:exactly(1)), _)
     expect decide(samples.on_stage(script + cast_lines), 200_000_000) == verdict
   }
 }
