@@ -26,7 +26,7 @@ pub fn even_out(finished: Draft, steps: Int) -> Balanced {
   for share in rounds(steps) {
     best.trade_roles(blank, share, edit rng)
     var effort = Effort(share)
-    if best.recast(blank, blank.puzzle.roles, edit effort) {
+    if best.redeal(blank, blank.puzzle.roles, edit effort) {
       return Balanced { casting: best.casting, is_best: true }
     }
   }
@@ -62,14 +62,14 @@ fn Best.trade_roles(edit self, blank: Draft, steps: Int, edit rng: Rng) {
     traded = rng.sample(roles.filter(role => traders.has(@casting[role])), roles_per_trade)
     allowance = min(steps_left, choices_per_trade * blank.step_cost())
     var effort = Effort(allowance)
-    _ = @recast(blank, traded, edit effort)
+    _ = @redeal(blank, traded, edit effort)
     steps_left -= blank.step_cost() + allowance - effort.steps_left
   }
 }
 
 // Looks for a better way to cast `roles`, with the others left as they are. Returns false if the
 // effort ran out before it had tried every way.
-fn Best.recast(edit self, blank: Draft, roles: [CharacterId], edit effort: Effort) -> Bool {
+fn Best.redeal(edit self, blank: Draft, roles: [CharacterId], edit effort: Effort) -> Bool {
   var draft = copy blank
   for role, actor in @casting {
     if not roles.has(role) { draft.cast(role, actor) }

@@ -28,7 +28,7 @@ pub fn Draft.all_willing(puzzle: Puzzle) -> Draft { Draft.allowing(puzzle, (_, _
 
 // Starts a draft of a bundled puzzle, in which an actor's bundle may go to anyone who would play
 // the same other roles. They're then still twins, whatever they've rehearsed.
-pub fn Draft.trading(bundled: Puzzle) -> Draft {
+pub fn Draft.pooling_bundles(bundled: Puzzle) -> Draft {
   play = bundled.play
   open = bundled.roles.filter(role => not play.fixed.has(role))
   wishes = play.actors.map(actor => open.filter(role => actor.will_play(role)))

@@ -12,15 +12,14 @@ pub fn solve(puzzle: Puzzle, edit effort: Effort) -> Draft? {
   if crowd.outnumbers_actors(puzzle) { return none }
   var search = Search(Draft(puzzle))
 
-  // If the timing alone defeats the company, that's far quicker to show with actors who are all
-  // alike, since it doesn't matter then which of them gets which track.
-  var easier = Search(Draft.all_willing(puzzle)), easier_outcome = Outcome.start_again
-
-  // Cast lines set the actors apart too, even those that are far from the trouble. A search that
-  // lets them trade has an allowance of its own, so that it never costs the others an answer.
+  // Ruling a play out is far quicker if the actors are alike, since it doesn't matter then which of
+  // them gets which track. Their wishes set them apart, and so do cast lines, even those that are
+  // far from the trouble.
+  var relaxations: List<Relaxation> = [Relaxation(Draft.all_willing(puzzle), :shared)]
   bundled = puzzle.bundled()
-  var trading = bundled.map(bundles => Search(Draft.trading(bundles)))
-  var allowance = Effort(effort.steps_left)
+  if bundled is some(bundles) {
+    relaxations.push(Relaxation(Draft.pooling_bundles(bundles), :own(Effort(effort.steps_left))))
+  }
 
   // Each new start casts the troublesome roles sooner. Otherwise a knot in the last act would be
   // met again for each way to cast the first.
@@ -32,13 +31,9 @@ pub fn solve(puzzle: Puzzle, edit effort: Effort) -> Draft? {
       :start_again => patience *= 2
     }
 
-    if easier_outcome == :start_again { easier_outcome = easier.start(patience, edit effort) }
-    if easier_outcome == :impossible { return none }
-
-    edit traders = trading else continue
-    outcome: Outcome? = traders.start(patience, edit allowance) catch _ { none }
-    if outcome == :impossible { return none }
-    if outcome != :start_again { trading = none }
+    for edit relaxation in relaxations {
+      if relaxation.rules_out(patience, edit effort) { return none }
+    }
   }
 }
 
@@ -88,4 +83,29 @@ fn Search.descend(edit self, edit effort: Effort) -> Outcome {
   @trouble[role] += 1
   @dead_ends_left -= 1
   if @dead_ends_left > 0 { :impossible } else { :start_again }
+}
+
+// A search with looser rules than the play's. It can only rule the play out, since a casting that
+// it finds may break the real ones.
+type Relaxation { search: Search, budget: Budget, is_over: Bool = false }
+
+type Budget =
+  | shared       // It spends the main search's effort, and they give up together.
+  | own(Effort)  // It gives up alone, so it never costs the others an answer.
+
+fn Relaxation.new(take draft: Draft, budget: Budget) -> Relaxation {
+  Relaxation { search: Search(draft), budget }
+}
+
+// Makes one more start, unless an earlier one found a casting or used up the budget.
+fn Relaxation.rules_out(edit self, dead_ends: Int, edit shared_effort: Effort) -> Bool {
+  if @is_over { return false }
+
+  outcome: Outcome? = match edit @budget {
+    :shared => @search.start(dead_ends, edit shared_effort)
+    :own(effort) => @search.start(dead_ends, edit effort) catch _ { none }
+  }
+
+  @is_over = outcome != :start_again
+  outcome == :impossible
 }

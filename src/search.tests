@@ -46,7 +46,7 @@ test "a search that's cut short gives no answer, and never a wrong one" {
 }
 
 // A small play is seldom hard enough for `solve` to get as far as this search.
-test "actors who trade their fixed roles can cast just the plays that they could anyway" {
+test "actors who pool their fixed roles can cast just the plays that they could anyway" {
   var castable = 0, refused = 0
   for seed in 0..3000 {
     play = Company.rehearsed.play(seed)
@@ -54,7 +54,7 @@ test "actors who trade their fixed roles can cast just the plays that they could
 
     whole = Puzzle.whole(play, Timing(play))
     bundled = whole.bundled() else continue
-    var search = Search(Draft.trading(bundled)), effort = Effort(100_000_000)
+    var search = Search(Draft.pooling_bundles(bundled)), effort = Effort(100_000_000)
     outcome = search.start(1_000_000, edit effort)
     expect outcome == if model.can_be_cast(play) { :solved } else { :impossible }
     if outcome == :solved { castable += 1 } else { refused += 1 }
