@@ -1,28 +1,52 @@
 // These tests run the real main on a simulated machine.
 import server/scenarios { CommandResult, run_command, write_file }
-import ./samples
 
-const gate: [u8] = embed "../examples/gate.play"
-const gate_sheets: [u8] = embed "../test/gate.out"
+const gate_file: [u8] = embed "../examples/gate.play"
+const gate_sheets_file: [u8] = embed "../test/gate.out"
+const rushed_report_file: [u8] = embed "../test/rushed.out"
+
+const gate: Text = gate_file.utf8_lossy()
+const gate_sheets: Text = gate_sheets_file.utf8_lossy()
+
+// This is what's printed if the Queen enters at 5:04, a second too soon.
+const rushed_report: Text = rushed_report_file.utf8_lossy()
+
+fn gate_with_queen_at(entrance: Str) -> Text { gate.replace("5:10", entrance) }
 
 fn with_tool(scene: fn()) { scenarios.run(main, autostart: false, scene) }
 
-fn run_on_stage(lines: Str, options: Str = "") -> CommandResult {
-  run_command("{options} -", input: "{samples.stage}\n{lines}")
+fn run_play(play: Str, options: Str = "") -> CommandResult {
+  run_command("{options} -", input: play)
+}
+
+// Puts the first six lines of gate.play above these. Crossing takes 0:30, and changing from the
+// coat to the gown takes 1:50 alone and 0:35 with help.
+fn run_at_gate(lines: Str, options: Str = "") -> CommandResult {
+  run_play("{gate.cut_text("character Guard").0}{lines}", options)
+}
+
+// The exit code is 0 for a plan, and 1 for a refusal.
+fn printed(exit_code: u8, lines: Str) -> CommandResult {
+  CommandResult { exit_code, stdout: "{lines}\n" }
+}
+
+fn mistake(message: Str) -> CommandResult {
+  CommandResult { exit_code: 2, stderr: "doubling: {message}\n" }
 }
 
 test "prints the cast and each evening, from a file or standard input" with scenarios {
   with_tool(() => {
     write_file("gate.play", gate)
-    expected = CommandResult { stdout: gate_sheets.utf8_lossy() }
+    expected = CommandResult { stdout: gate_sheets }
     expect run_command("gate.play") == expected
-    expect run_command("-", input: gate.utf8_lossy()) == expected
+    expect run_play(gate) == expected
   })
 }
 
 test "an actor is told to walk first if the dresser waits at the entrance" with scenarios {
   with_tool(() => {
-    ran = run_on_stage("""
+    ran = run_at_gate("""
+      costume cloak: on 0:40 off 0:20, with dresser on 0:15 off 0:05
       character Guard: coat
       character Thief: coat
       actor Anke: Guard
@@ -30,8 +54,8 @@ test "an actor is told to walk first if the dresser waits at the entrance" with 
       scene One
         Guard: 0:00 left to 1:00 left
         Thief: 0:00 left to 1:00 right
-        Guard: 1:20 left to 3:00 left, in gown
-        Thief: 1:52 left to 3:00 left, in gown
+        Guard: 1:20 left to 3:00 left, in cloak
+        Thief: 1:52 left to 3:00 left, in cloak
       """)
     expect ran.stdout.contains(
       "> walk to left (0:30), change WITH THE DRESSER at left (1:30 to 1:50), 0:02 to spare\n"
@@ -42,12 +66,13 @@ test "an actor is told to walk first if the dresser waits at the entrance" with 
 test "a free dresser helps with a change that leaves under a minute to spare" with scenarios {
   entrance = each("2:00", "2:59", "3:00")
   with_tool(() => {
-    ran = run_on_stage("""
+    ran = run_at_gate("""
+      costume cloak: on 0:40 off 0:20, with dresser on 0:15 off 0:05
       character Guard: coat
       actor Anke: anyone
       scene One
         Guard: 0:00 left to 1:00 left
-        Guard: {entrance} left to 4:00 left, in gown
+        Guard: {entrance} left to 4:00 left, in cloak
       """)
     expect ran.exit_code == 0
     expect ran.stdout.contains("WITH THE DRESSER at left (1:00 to 1:20)") == (entrance != "3:00")
@@ -56,7 +81,8 @@ test "a free dresser helps with a change that leaves under a minute to spare" wi
 
 test "a change with minutes to spare waits for one with none" with scenarios {
   with_tool(() => {
-    ran = run_on_stage("""
+    ran = run_at_gate("""
+      costume cloak: on 0:40 off 0:20, with dresser on 0:15 off 0:05
       costume corset: on 6:00 off 0:20, with dresser on 0:15 off 0:05
       character Queen: coat
       character Guard: coat
@@ -65,7 +91,7 @@ test "a change with minutes to spare waits for one with none" with scenarios {
       scene One
         Queen: 0:00 left to 1:00 right
         Guard: 0:00 left to 1:00 left
-        Guard: 2:00 left to 7:00 left, in gown
+        Guard: 2:00 left to 7:00 left, in cloak
         Queen: 6:00 right to 7:00 left, in corset
       """)
     expect ran.stdout.contains("WITH THE DRESSER at left (1:00 to 1:20), 0:40 to spare")
@@ -89,7 +115,7 @@ test "an actor doesn't wait for a dresser who is free" with scenarios {
         Thief: 5:50 left to 9:00 left, in gown
         Guard: 6:00 left to 9:00 left, in gown
       """
-    expect run_command("-", input: play) == printed(0, """
+    expect run_play(play) == printed(0, """
       == The cast ==
       Actor  On stage  Roles
       Anke       4:00  Guard
@@ -117,7 +143,7 @@ test "an actor doesn't wait for a dresser who is free" with scenarios {
   })
 }
 
-test "nor for the dresser to cross, if walking first leaves more" with scenarios {
+test "an actor doesn't wait for the dresser to cross, if walking first leaves more" with scenarios {
   with_tool(() => {
     play = """
       sides left, right
@@ -134,7 +160,7 @@ test "nor for the dresser to cross, if walking first leaves more" with scenarios
         Thief: 4:50 right to 9:00 right, in gown
         Guard: 6:00 right to 9:00 right, in gown
       """
-    expect run_command("-", input: play) == printed(0, """
+    expect run_play(play) == printed(0, """
       == The cast ==
       Actor  On stage  Roles
       Anke       7:00  Guard
@@ -164,7 +190,7 @@ test "nor for the dresser to cross, if walking first leaves more" with scenarios
 
 test "an actor or a dresser with nothing to do is told so" with scenarios {
   with_tool(() => {
-    ran = run_on_stage("""
+    ran = run_at_gate("""
       character Guard: coat
       actor Anke: anyone
       actor Bo: anyone
@@ -177,19 +203,15 @@ test "an actor or a dresser with nothing to do is told so" with scenarios {
   })
 }
 
-fn refusal(message: Str) -> CommandResult {
-  CommandResult { exit_code: 2, stderr: "doubling: {message}\n" }
-}
-
 test "input that can't be read ends with 2, and says why" with scenarios {
   with_tool(() => {
     write_file("latin1.play", [u8(0xf6)])
-    expect run_command("latin1.play") == refusal("the play file isn't UTF-8 text")
-    expect run_command("lost.play") == refusal(`"lost.play": no such file or folder`)
-    expect run_on_stage("") == refusal("nobody ever comes on stage")
-    expect run_on_stage("actor Bo: Cook")
-      == refusal(`line 5: no character called "Cook" is declared above`)
-    expect run_on_stage("", "--effort 0").stderr.contains("--effort")
+    expect run_command("latin1.play") == mistake("the play file isn't UTF-8 text")
+    expect run_command("lost.play") == mistake(`"lost.play": no such file or folder`)
+    expect run_at_gate("") == mistake("nobody ever comes on stage")
+    expect run_at_gate("actor Bo: Cook")
+      == mistake(`line 7: no character called "Cook" is declared above`)
+    expect run_at_gate("", "--effort 0").stderr.contains("--effort")
   })
 }
 
@@ -206,23 +228,21 @@ test "a comment doesn't swallow an appearance that an editor shows on the next l
         Thief: 0:00 left to 1:00 left
         Guard: 2:00 left to 4:00 left  # asleep\u{2028}  Thief: 3:00 left to 5:00 left
       """
-    expect run_command("-", input: play) == refusal("line 8: this line has a control character")
+    expect run_play(play) == mistake("line 8: this line has a control character")
   })
 }
 
-const rushed_report: [u8] = embed "../test/rushed.out"
-
 test "one second decides between the sheets and the scenes that force a hire" with scenarios {
   with_tool(() => {
-    expect run_command("-", input: gate.utf8_lossy().replace("5:10", "5:05")).exit_code == 0
-    expect run_command("-", input: gate.utf8_lossy().replace("5:10", "5:04"))
-      == CommandResult { exit_code: 1, stdout: rushed_report.utf8_lossy() }
+    expect run_play(gate_with_queen_at("5:05")).exit_code == 0
+    expect run_play(gate_with_queen_at("5:04"))
+      == CommandResult { exit_code: 1, stdout: rushed_report }
   })
 }
 
 test "a crowded scene and an unwanted role are each explained" with scenarios {
   with_tool(() => {
-    ran = run_on_stage("""
+    ran = run_at_gate("""
       character Guard: coat
       character Thief: coat
       character Cook: coat
@@ -250,7 +270,7 @@ test "a crowded scene and an unwanted role are each explained" with scenarios {
 
 test "a crowd is counted in full, though fewer would force a hire" with scenarios {
   with_tool(() => {
-    ran = run_on_stage("""
+    ran = run_at_gate("""
       character Guard: coat
       character Thief: coat
       character Cook: coat
@@ -277,18 +297,19 @@ test "the advice counts those already hired, and following it gives a plan" with
         Guard: 0:00 left to 1:00 left
         Thief: 0:00 left to 1:00 left
       """
-    expect run_on_stage(no_company).stdout.contains("need 2 more actors. Run again with --hire 2 ")
-    expect run_on_stage(no_company, "--hire 1").stdout
+    expect run_at_gate(no_company).stdout.contains("need 2 more actors. Run again with --hire 2 ")
+    expect run_at_gate(no_company, "--hire 1").stdout
       .contains("need 1 more actor. Run again with --hire 2 ")
-    expect run_on_stage(no_company, "--hire 2").stdout.contains("Hire 2      1:00  Thief\n")
-    expect run_on_stage(no_company, "--hire 3")
-      == refusal("--hire asks for more actors than the play has characters")
+    expect run_at_gate(no_company, "--hire 2").stdout.contains("Hire 2      1:00  Thief\n")
+    expect run_at_gate(no_company, "--hire 3")
+      == mistake("--hire asks for more actors than the play has characters")
   })
 }
 
 test "nobody is told to hire an actor when it's the dresser who is short" with scenarios {
   with_tool(() => {
-    ran = run_on_stage("""
+    ran = run_at_gate("""
+      costume cloak: on 0:40 off 0:20, with dresser on 0:15 off 0:05
       character Castor: coat
       character Pollux: coat
       actor Anke: anyone
@@ -296,8 +317,8 @@ test "nobody is told to hire an actor when it's the dresser who is short" with s
       scene One
         Castor: 0:00 left to 1:00 left
         Pollux: 0:00 left to 1:00 left
-        Castor: 1:39 left to 2:00 left, in gown
-        Pollux: 1:39 left to 2:00 left, in gown
+        Castor: 1:39 left to 2:00 left, in cloak
+        Pollux: 1:39 left to 2:00 left, in cloak
       """)
     expect ran.exit_code == 1 and not ran.stdout.contains("--hire")
     expect ran.stdout.contains(
@@ -309,7 +330,7 @@ test "nobody is told to hire an actor when it's the dresser who is short" with s
 
 test "roles that wait on the same few actors are named together" with scenarios {
   with_tool(() => {
-    ran = run_on_stage("""
+    ran = run_at_gate("""
       character Guard: coat
       character Thief: coat
       actor Anke: anyone
@@ -320,17 +341,6 @@ test "roles that wait on the same few actors are named together" with scenarios 
       """)
     expect ran.stdout.contains("Only Anke will play Guard and Thief.")
   })
-}
-
-// The rest of this file is about the margin, and then cast lines. These plays have the stage and
-// wardrobe of gate.play.
-fn run_at_gate(lines: Str, options: Str = "") -> CommandResult {
-  stage = gate.utf8_lossy().cut_text("character Guard").0
-  run_command("{options} -", input: "{stage}{lines}")
-}
-
-fn printed(exit_code: u8, lines: Str) -> CommandResult {
-  CommandResult { exit_code, stdout: "{lines}\n" }
 }
 
 const court = """
@@ -412,7 +422,7 @@ test "a second margin line or a bad value ends with 2, and names the margin" wit
   value = each("20", "0:60", "-0:20", "1000:00:00", "least")
   with_tool(() => {
     expect run_at_gate("margin 0:20\n{court}\nmargin 0:30", "--margin 0:10")
-      == refusal("line 18: the margin is given twice")
+      == mistake("line 18: the margin is given twice")
     ran = run_at_gate(court, "--margin {value}")
     expect ran.exit_code == 2 and ran.stdout == "" and ran.stderr.contains("--margin")
   })
@@ -449,7 +459,7 @@ test "own returns that enter together are listed as the play has them" with scen
 
 test "a refusal counts what each gap is owed, and offers the widest margin" with scenarios {
   with_tool(() => {
-    expect run_command("--margin 0:20 -", input: gate.utf8_lossy()) == printed(1, """
+    expect run_play(gate, "--margin 0:20") == printed(1, """
       The play can't be cast with 2 actors and a margin of 0:20. These scenes are why.
 
       == The gate + The ball ==
@@ -469,16 +479,16 @@ test "a refusal counts what each gap is owed, and offers the widest margin" with
       You need 1 more actor. Run again with --hire 1 for the plan.
       Or run with --margin 0:05, the widest that works.
       """)
-    expect run_command("--margin 0:05 -", input: gate.utf8_lossy()).exit_code == 0
-    expect run_command("--margin 0:06 -", input: gate.utf8_lossy()).exit_code == 1
+    expect run_play(gate, "--margin 0:05").exit_code == 0
+    expect run_play(gate, "--margin 0:06").exit_code == 1
   })
 }
 
 test "a margin of 0:00 is offered if it works, and none if it doesn't" with scenarios {
   with_tool(() => {
-    expect run_command("--margin 0:20 -", input: gate.utf8_lossy().replace("5:10", "5:05")).stdout
+    expect run_play(gate_with_queen_at("5:05"), "--margin 0:20").stdout
       .ends_with("for the plan.\nOr run with --margin 0:00, the widest that works.\n")
-    ran = run_command("--margin 0:20 -", input: gate.utf8_lossy().replace("5:10", "5:04"))
+    ran = run_play(gate_with_queen_at("5:04"), "--margin 0:20")
     expect ran == printed(1, """
       The play can't be cast with 2 actors and a margin of 0:20. These scenes are why.
 
@@ -503,7 +513,7 @@ test "a margin of 0:00 is offered if it works, and none if it doesn't" with scen
 
 test "an offer may be over a minute, however much was asked" with scenarios {
   with_tool(() => {
-    ran = run_command("--margin 999:59:59 -", input: gate.utf8_lossy().replace("5:10", "7:35"))
+    ran = run_play(gate_with_queen_at("7:35"), "--margin 999:59:59")
     expect ran.stdout.ends_with("Or run with --margin 2:30, the widest that works.\n")
   })
 }
@@ -644,19 +654,18 @@ test "the most margin stops at a minute, and isn't held back by own returns" wit
 
 test "the most margin replaces the file's, may be 0:00, and counts the hires" with scenarios {
   with_tool(() => {
-    tight = "margin 0:20\n" + gate.utf8_lossy().replace("5:10", "5:05")
-    expect run_command("--margin most -", input: tight).stdout
+    tight = "margin 0:20\n" + gate_with_queen_at("5:05")
+    expect run_play(tight, "--margin most").stdout
       .contains("\n\n== The margin ==\nThe margin is 0:00, the widest that works.\n\n== Anke ==\n")
-    expect run_command("--margin most --hire 1 -", input: tight).stdout
-      .contains("\nThe margin is 1:00.\n")
+    expect run_play(tight, "--margin most --hire 1").stdout.contains("\nThe margin is 1:00.\n")
   })
 }
 
 test "the most margin changes nothing for a play that can't be cast at all" with scenarios {
   with_tool(() => {
-    rushed = "margin 0:20\n" + gate.utf8_lossy().replace("5:10", "5:04")
-    expect run_command("--margin most -", input: rushed)
-      == CommandResult { exit_code: 1, stdout: rushed_report.utf8_lossy() }
+    rushed = "margin 0:20\n" + gate_with_queen_at("5:04")
+    expect run_play(rushed, "--margin most")
+      == CommandResult { exit_code: 1, stdout: rushed_report }
   })
 }
 
@@ -820,17 +829,17 @@ test "the most margin is the widest that keeps the cast lines" with scenarios {
 test "a role that's fixed twice, or to a hire, ends with 2" with scenarios {
   with_tool(() => {
     expect run_at_gate(ball("cast Bo: Queen\ncast Bo: Guard, Queen"))
-      == refusal("line 14: Bo is already cast as Queen")
+      == mistake("line 14: Bo is already cast as Queen")
     expect run_at_gate(ball("cast Hire 1: Queen"), "--hire 1")
-      == refusal(`line 13: no actor called "Hire 1" is declared above`)
+      == mistake(`line 13: no actor called "Hire 1" is declared above`)
   })
 }
 
 test "a name that ends in * can't make a role look fixed" with scenarios {
   with_tool(() => {
-    play = gate.utf8_lossy().replace("Guard", "Frau*")
-    expect run_command("-", input: play).stdout.contains("\nAnke       7:50  Frau*, Queen\n")
-    expect run_command("-", input: "{play}cast Bo: Thief") == refusal(
+    play = gate.replace("Guard", "Frau*")
+    expect run_play(play).stdout.contains("\nAnke       7:50  Frau*, Queen\n")
+    expect run_play("{play}cast Bo: Thief") == mistake(
       `the character "Frau*" can't end in * in a play with cast lines, since that marks a fixed role`
     )
   })
@@ -838,8 +847,8 @@ test "a name that ends in * can't make a role look fixed" with scenarios {
 
 test "a * inside a name is fine, and so is a tab in a comment on a Windows line" with scenarios {
   with_tool(() => {
-    play = gate.utf8_lossy().replace("Guard", "Techniker*in") + "cast Bo: Thief  #\tseit März\n"
-    ran = run_command("-", input: play.replace("\n", "\r\n"))
+    play = gate.replace("Guard", "Techniker*in") + "cast Bo: Thief  #\tseit März\n"
+    ran = run_play(play.replace("\n", "\r\n"))
     expect ran.exit_code == 0 and ran.stdout.starts_with("""
       == The cast ==
       Actor  On stage  Roles
@@ -951,7 +960,7 @@ test "a cast line is blamed for keeping an actor from crossing as another role" 
         Runner: 1:10 left to 1:30 right
         Guard: 1:40 right to 3:00 right
       """
-    expect run_command("-", input: play) == printed(1, """
+    expect run_play(play) == printed(1, """
       The play can't be cast with 2 actors. These scenes are why.
 
       == The gate ==
@@ -1011,7 +1020,7 @@ fn party(size: Int) -> Text {
 test "leads who are long gone don't hide that the guests need one more actor" with scenarios {
   size = each(6..=20)
   with_tool(() => {
-    ran = run_command("-", input: party(size))
+    ran = run_play(party(size))
     expect ran.exit_code == 1 and ran.stdout.count(" Party\n") == size + 2
     expect not ran.stdout.contains("Lead")
       and ran.stdout.ends_with(
@@ -1020,7 +1029,7 @@ test "leads who are long gone don't hide that the guests need one more actor" wi
       )
 
     unrehearsed = party(size).lines().filter(line => not line.contains(": Lead"))
-    expect ran == run_command("-", input: unrehearsed.join("\n"))
+    expect ran == run_play(unrehearsed.join("\n"))
   })
 }
 
@@ -1042,7 +1051,7 @@ test "times past the hour are read either way, and a gap may have nothing to spa
         Guard: 1:00:30 right to 1:02:00 right
         Guard: 1:02:40 house to 1:03:00 house
       """
-    expect run_command("-", input: play) == printed(0, """
+    expect run_play(play) == printed(0, """
       == The cast ==
       Actor  On stage  Roles
       Anke       4:00  Guard, Runner
@@ -1087,7 +1096,7 @@ test "a call is put off for a tighter change, if it still leaves a minute to spa
         Guard: 2:00 left to 7:00 left, in gown
         Queen: 3:10 right to 7:00 left, in corset
       """
-    expect run_command("-", input: play) == printed(0, """
+    expect run_play(play) == printed(0, """
       == The cast ==
       Actor  On stage  Roles
       Anke       4:50  Queen
@@ -1146,7 +1155,7 @@ test "a looser change loses its help to a tighter one" with scenarios {
         Widow: 2:40 left to 5:00 left, in corset
         Maid: 3:50 left to 5:00 left, in gown
       """
-    expect run_command("-", input: play) == printed(0, """
+    expect run_play(play) == printed(0, """
       == The cast ==
       Actor  On stage  Roles
       Anke       4:00  Queen
@@ -1218,7 +1227,7 @@ test "a refusal counts a hire in the company, and among those who will play a ro
         Bear: 9:00 left to 9:30 left
         Wolf: 9:10 left to 9:40 left
       """
-    expect run_command("--hire 1 -", input: play) == printed(1, """
+    expect run_play(play, "--hire 1") == printed(1, """
       The play can't be cast with 2 actors. These scenes are why.
 
       == The kitchen ==
@@ -1259,7 +1268,7 @@ test "a role that's fixed to an unwilling actor is refused, and the advice says 
       scene The ball
         Queen: 5:00 right to 9:00 right
       """
-    expect run_command("-", input: play) == printed(1, """
+    expect run_play(play) == printed(1, """
       The play can't be cast with 2 actors. These scenes are why.
 
       == The ball ==
@@ -1292,7 +1301,7 @@ test "a fixed role who is a second short for their own walk is sent to be retime
       scene The ball
         Queen: 5:00 right to 9:00 right
       """
-    expect run_command("-", input: play) == printed(1, """
+    expect run_play(play) == printed(1, """
       The play can't be cast with 2 actors. These scenes are why.
 
       == The gate ==
@@ -1324,7 +1333,7 @@ test "a walk that a detour beats ends with 2, and says how long the detour takes
       scene The gate
         Guard: 0:00 left to 1:00 left
       """
-    expect run_command("-", input: play) == refusal(
+    expect run_play(play) == mistake(
       "the walk from left to right is given as 1:21, but only takes 1:20 by way of house"
     )
   })
