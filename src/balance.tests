@@ -1,7 +1,7 @@
 import ./model { Company }
-import ./parser
 import ./play { Play }
 import ./puzzle { Puzzle }
+import ./samples
 import ./search
 import ./timing { Timing }
 
@@ -41,10 +41,8 @@ test "an easy play is settled without using up a large effort" {
   }
 }
 
-const ringbahn: [u8] = embed "../examples/ringbahn.play"
-
 test "the others are evened out when a lead dwarfs them" {
-  play = parser.parse(ringbahn.utf8_lossy())
+  play = samples.ringbahn()
   balanced = try balance(play, 500_000_000)
   var loads = List.filled(6, 0)
   for role, time in play.stage_times() { loads[balanced.casting[role]] += time }

@@ -1,5 +1,5 @@
 import ./model { Company }
-import ./parser
+import ./samples
 
 test "the hires are enough, and one fewer wouldn't be" {
   for seed in 0..200 {
@@ -58,10 +58,8 @@ test "whenever the effort runs out, what's promised is still true" {
   expect doubtful > 20 and unknown > 20
 }
 
-const farce: [u8] = embed "../test/farce.play"
-
 test "a search that gives up on seven hires doesn't hide that one is enough" {
-  play = parser.parse(farce.utf8_lossy())
+  play = samples.farce()
   steps = 20_000_000
   expect try_hiring(play, Timing(play), 7, steps) == :unknown
   expect fewest(play, Timing(play), steps) == :exactly(1)

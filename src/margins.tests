@@ -1,6 +1,6 @@
 import ./hiring
 import ./model { Company }
-import ./parser
+import ./samples
 
 test "the widest margin is the one that trying every casting at every second finds" {
   (company, too_wide) = (each(Company.all), each(1, 9, 61))
@@ -37,10 +37,8 @@ test "whenever the effort runs out, a margin works, and is only called the wides
   expect doubtful > 10 and certain > 100
 }
 
-const farce: [u8] = embed "../test/farce.play"
-
 test "a search that gives up on 0:33 doesn't hide that 0:52 is easy" {
-  play = hiring.with_hires(parser.parse(farce.utf8_lossy()), 7)
+  play = hiring.with_hires(samples.farce(), 7)
   steps = 20_000_000
   expect try_margin(play, 33, steps) == :unknown  // This is the first to be tried.
   expect widest_below(play, 67, steps) is some(widest) and widest.margin >= 52

@@ -129,11 +129,9 @@ test "whenever the effort runs out, the most margin gives the verdict that askin
   expect certain > 100 and doubtful > 0 and refused > 100
 }
 
-const farce: [u8] = embed "../test/farce.play"
-
 // Small plays won't do here, since their searches seldom give up on one number and not on a larger.
 test "the advice is the fewest hires that get a plan with the same effort" {
-  written = parser.parse(farce.utf8_lossy())
+  written = samples.farce()
   var doubtful = 0
   for seed in 0..30 {
     var rng = random.new(seed)
@@ -209,18 +207,15 @@ test "if some of those six drop out, no more hires are demanded than have left" 
   expect demanded > 10
 }
 
-const ringbahn: [u8] = embed "../examples/ringbahn.play"
-
 test "Ringbahn can have 0:45" {
-  verdict = decide_with_most_margin(parser.parse(ringbahn.utf8_lossy()), 10_000_000)
+  verdict = decide_with_most_margin(samples.ringbahn(), 10_000_000)
   expect verdict is :cast(_, _, widest) and widest == Widest { margin: 45, is_certain: true }
 }
 
 test "Ringbahn keeps the casting that was rehearsed when the Pilot leaves ten seconds sooner" {
-  script = ringbahn.utf8_lossy()
-  :cast(rehearsed, _, _) = decide(parser.parse(script), 10_000_000) else panic("it can be cast")
-  var revised = script.replace("house to 28:10", "house to 28:00")
-  expect revised != script
+  :cast(rehearsed, _, _) = decide(samples.ringbahn(), 10_000_000) else panic("it can be cast")
+  var revised = samples.ringbahn_script.replace("house to 28:10", "house to 28:00")
+  expect revised != samples.ringbahn_script
   for role, actor in rehearsed.casting {
     revised += "cast {rehearsed.play.actors[actor].name}: {rehearsed.play.characters[role]}\n"
   }
@@ -233,7 +228,7 @@ test "Ringbahn keeps the casting that was rehearsed when the Pilot leaves ten se
 // Moves some of Ringbahn's exits by up to 0:20, or to another side.
 fn retimed_ringbahn(seed: Int) -> Play {
   var rng = random.new(seed)
-  play = parser.parse(ringbahn.utf8_lossy())
+  play = samples.ringbahn()
   appearances = play.appearances.map(each => {
     at = each.exit.at + if rng.chance(0.3) { rng.between(-20, 20) } else { 0 }
     side = if rng.chance(0.1) { rng.below(3) } else { each.exit.side }

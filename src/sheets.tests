@@ -2,7 +2,6 @@
 // company would.
 import ./hiring
 import ./model { Company }
-import ./parser
 import ./planner
 import ./samples
 
@@ -160,24 +159,21 @@ test "the sheets for small plays can be followed to the second" {
   expect rehearsed > 200
 }
 
-const ringbahn: [u8] = embed "../examples/ringbahn.play"
-
 test "so can the sheets for thirty-one characters and six actors" {
-  play = parser.parse(ringbahn.utf8_lossy())
+  play = samples.ringbahn()
   expect play.characters.size == 31 and play.actors.size == 6
   :cast(plan, is_most_even, _) = planner.decide(play, 10_000_000) else panic("it can be cast")
   rehearse(play, write(plan, is_most_even))
 }
 
 test "so can they with a margin" {
-  play = Play { ..parser.parse(ringbahn.utf8_lossy()), margin: 45 }
+  play = Play { ..samples.ringbahn(), margin: 45 }
   :cast(plan, is_most_even, _) = planner.decide(play, 10_000_000) else panic("it can be cast")
   rehearse(play, write(plan, is_most_even))
 }
 
 test "a casting is only called the most even if that's known" {
-  :cast(plan, _, _) =
-    planner.decide(parser.parse(ringbahn.utf8_lossy()), 10_000_000) else panic("it can be cast")
+  :cast(plan, _, _) = planner.decide(samples.ringbahn(), 10_000_000) else panic("it can be cast")
   sure = "No casting that works shares the stage time more evenly."
   doubtful = "This is the most even casting found. A larger --effort might improve on it."
   expect write(plan, true).lines().has(sure)
@@ -185,7 +181,7 @@ test "a casting is only called the most even if that's known" {
 }
 
 test "a margin is only called the widest if that's known" {
-  play = Play { ..parser.parse(ringbahn.utf8_lossy()), margin: 20 }
+  play = Play { ..samples.ringbahn(), margin: 20 }
   :cast(plan, _, _) = planner.decide(play, 10_000_000) else panic("it can be cast")
   (is_certain, line) = each(
     (true, "The margin is 0:20, the widest that works."),
