@@ -57,6 +57,28 @@ fn busy_gaps(walks: Walks, edit rng: Rng) -> List<Gap> {
   })
 }
 
+// A busy few minutes, and a round for the changes that can't be managed alone.
+type Evening { walks: Walks, gaps: List<Gap>, needed: List<Call> }
+
+// A corset can't be managed alone, however long the gap.
+type Wardrobe = everyday | some_corsets
+
+// Returns none if there's no such round.
+fn busy_evening(seed: Int, wardrobe: Wardrobe) -> Evening? {
+  var rng = random.new(seed), effort = Effort(1_000_000)
+  walks = model.random_walks(edit rng)
+  gaps = busy_gaps(walks, edit rng).map(gap => {
+    if wardrobe == :some_corsets and rng.chance(0.4) {
+      Gap { ..gap, change_alone: 300 }
+    } else {
+      gap
+    }
+  })
+
+  needed = try round.schedule(walks, gaps.filter(gap => leeway(gap) < 0), edit effort)
+  Evening { walks, gaps, needed }
+}
+
 fn ready_alone(gap: Gap) -> Int { gap.exit.at + gap.change_alone + gap.walk }
 
 fn leeway(gap: Gap) -> Int { gap.entrance.at - ready_alone(gap) }
@@ -103,20 +125,10 @@ fn could_have_made_room(walks: Walks, gaps: [Gap], gap: Gap, others: [Call]) -> 
   any at in 0..=others.size { could_have_helped(walks, gap, others[..at] + latest[at..]) }
 }
 
-// Makes a busy few minutes in which some costumes can't be managed alone, however long the gap.
-fn gaps_with_corsets(walks: Walks, edit rng: Rng) -> List<Gap> {
-  busy_gaps(walks, edit rng).map(gap => {
-    if rng.chance(0.4) { Gap { ..gap, change_alone: 300 } } else { gap }
-  })
-}
-
 test "a quick change never goes without help for calls that could comfortably wait" {
   var put_off = 0, crowded_out = 0
   for seed in 0..3000 {
-    var rng = random.new(seed), effort = Effort(1_000_000)
-    walks = model.random_walks(edit rng)
-    gaps = gaps_with_corsets(walks, edit rng)
-    needed = round.schedule(walks, gaps.filter(gap => leeway(gap) < 0), edit effort) else continue
+    Evening { walks, gaps, needed } = busy_evening(seed, :some_corsets) else continue
     calls = after_spare_help(walks, gaps, needed)
     expect is_round(walks, gaps, calls)
     put_off += count_put_off(walks, gaps, needed, calls)
@@ -143,10 +155,7 @@ fn count_put_off(walks: Walks, gaps: [Gap], needed: [Call], calls: [Call]) -> In
 test "a change with under a minute to spare goes without help only for one that's as tight" {
   var helped = 0, crowded_out = 0
   for seed in 0..1000 {
-    var rng = random.new(seed), effort = Effort(1_000_000)
-    walks = model.random_walks(edit rng)
-    gaps = busy_gaps(walks, edit rng)
-    needed = round.schedule(walks, gaps.filter(gap => leeway(gap) < 0), edit effort) else continue
+    Evening { walks, gaps, needed } = busy_evening(seed, :everyday) else continue
     calls = after_spare_help(walks, gaps, needed)
     expect is_round(walks, gaps, calls)
     expect calls.filter(call => leeway(gaps[call.to]) < 0) == needed
@@ -236,10 +245,7 @@ fn could_move(walks: Walks, gaps: [Gap], calls: [Call], call: Call) -> Bool {
 test "a round only changes if a tight call can move, and free time still goes to the tightest" {
   var changed = 0, newly_helped = 0, gave_way = 0
   for seed in 0..20_000 {
-    var rng = random.new(seed), effort = Effort(1_000_000)
-    walks = model.random_walks(edit rng)
-    gaps = gaps_with_corsets(walks, edit rng)
-    needed = round.schedule(walks, gaps.filter(gap => leeway(gap) < 0), edit effort) else continue
+    Evening { walks, gaps, needed } = busy_evening(seed, :some_corsets) else continue
     before = after_spare_help(walks, gaps, needed)
     calls = after_easing(walks, gaps, before)
     expect (calls != before) == before.any(call => could_move(walks, gaps, before, call))
