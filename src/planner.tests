@@ -2,6 +2,7 @@ import random { Rng }
 import ./effort { OutOfEffort }
 import ./model { Company }
 import ./parser
+import ./party { Party, Span, role_lines }
 import ./planted
 import ./play { Appearance, Cue }
 import ./samples
@@ -259,12 +260,6 @@ test "no call with under a minute to spare could have more by moving that call a
   expect kept_waiting > 20
 }
 
-// Returns the lines for a role who is on stage for each of the spans, which are in minutes.
-fn role_lines(name: Str, spans: [(Int, Int)]) -> Text {
-  "character {name}: coat\n"
-    + spans.map(((from, to)) => "  {name}: {from}:00 left to {to}:00 left\n").join("")
-}
-
 // Ways to be one actor short, though there are enough for everyone who is on stage at once.
 type Shortage =
   | one_servant   // One actor is cast as the Maid and the Cook, and each guest meets one of them.
@@ -272,38 +267,37 @@ type Shortage =
   | two_servants  // Two actors are cast as one each. Both meet every guest, but not each other.
   | ring          // Each of five families meets the next, and the Maid meets them all.
 
-// Returns a party from 100:00 to 120:00, and the company.
-fn Shortage.party(self, size: Int, edit rng: Rng) -> Text {
-  (maid, cook) = match self {
-    :ring => ((100, 120), (130, 131))
-    :two_servants => ((100, 105), (107, 120))
-    else => ((100, 103), (110, 120))
+fn Shortage.party(self, size: Int, edit rng: Rng) -> Party {
+  match self {
+    :one_servant | :one_willing => Party { guests: random_guests(size, edit rng) }
+    :two_servants => Party {
+      guests: random_guests(size - 1, edit rng),
+      maid: (100, 105),
+      cook: (107, 120),
+    }
+    :ring => Party { guests: ring_of_guests(size * 2), maid: (100, 120), cook: (130, 131) }
   }
+}
 
-  guest_count = match self {
-    :ring => size * 2
-    :two_servants => size - 1
-    else => size
-  }
+// At least one is early, and one late.
+fn random_guests(count: Int, edit rng: Rng) -> List<List<Span>> {
+  List.filled_by(count, n => {
+    [if n == 0 or (n > 1 and rng.chance(0.5)) { party.early } else { party.late }]
+  })
+}
 
-  var lines = "scene Party\n" + role_lines("Maid", [maid]) + role_lines("Cook", [cook])
-  for n in 0..guest_count {
-    lines += role_lines(
-      "Guest {n}",
-      if self == :ring {
-        [n % 5, (n + 1) % 5].map(meeting => (100 + 2 * meeting, 101 + 2 * meeting))
-      } else if n == 0 or (n > 1 and rng.chance(0.5)) {
-        [(102, 109)]
-      } else {
-        [(104, 111)]
-      },
-    )
-  }
+fn ring_of_guests(count: Int) -> List<List<Span>> {
+  List.filled_by(count, n => {
+    [n % 5, (n + 1) % 5].map(meeting => (100 + 2 * meeting, 101 + 2 * meeting))
+  })
+}
 
+fn Shortage.company(self, size: Int, edit rng: Rng) -> Text {
+  var lines = ""
   servant = rng.below(size)
   for n in 0..size {
-    refusal = if self == :one_willing and n != servant { " but Maid, Cook" } else { "" }
-    lines += "actor A{n}: anyone{refusal}\n"
+    exceptions = if self == :one_willing and n != servant { " but Maid, Cook" } else { "" }
+    lines += "actor A{n}: anyone{exceptions}\n"
   }
 
   lines + match self {
@@ -328,7 +322,7 @@ test "cast lines for roles that are far from the trouble don't change the refusa
       cast_lines += "cast A{n % size}: Lead {n}\n"
     }
 
-    script = leads + shortage.party(size, edit rng)
+    script = leads + shortage.party(size, edit rng).scene() + shortage.company(size, edit rng)
     verdict = decide(samples.on_stage(script), 200_000_000)
     expect verdict is :impossible(_, :hire(:exactly(1)), _)
     expect decide(samples.on_stage(script + cast_lines), 200_000_000) == verdict

@@ -1,4 +1,5 @@
 import ./model { Company }
+import ./party { Party }
 import ./plan { Casting }
 import ./play { Play }
 import ./samples
@@ -118,19 +119,7 @@ test "a crowd that's one too many is refused without trying every order" {
 
 test "so is one that a cast line keeps an actor out of, though every actor's wishes differ" {
   size = each(19, 20)
-  var lines = """
-    scene One
-    character Maid: coat
-      Maid: 0:00 left to 2:00 left
-    character Cook: coat
-      Cook: 9:00 left to 11:00 left
-
-    """
-  for n in 0..size {
-    lines += "character Guest {n}: coat\n"
-    lines += "  Guest {n}: {1 + n % 2 * 2}:00 left to {8 + n % 2 * 2}:00 left\n"
-  }
-
+  var lines = Party.of(size).scene()
   for n in 0..20 { lines += "actor {n}: anyone but Guest {n % size}\n" }
   expect (cast(samples.on_stage("{lines}cast 0: Maid, Cook")) is none) == (size == 20)
 }

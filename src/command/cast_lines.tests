@@ -1,6 +1,7 @@
 // Roles that are fixed by cast lines.
 import server/scenarios
 import ../main { gate, mistake, printed, run_at_gate, run_play, with_tool }
+import ../party { Party, role_lines }
 
 // Returns a play with `early` above its scenes, from line 13, and `late` below them.
 fn ball(early: Str, late: Str = "") -> Text {
@@ -19,31 +20,6 @@ fn ball(early: Str, late: Str = "") -> Text {
       Queen: 10:00 right to 15:00 right
       Cook: 11:00 left to 13:00 left
     {late}
-    """
-}
-
-// Each actor has rehearsed a lead, who is long gone when the guests arrive. Every guest meets the
-// Maid or the Cook, and A1 has both.
-fn party(size: Int) -> Text {
-  var play = "sides left\ncostume k: on 0:10 off 0:10\nscene Party\n"
-  for n in 1..=size {
-    play += """
-      character Lead {n}: k
-      character Guest {n}: k
-      actor A{n}: anyone
-      cast A{n}: Lead {n}
-        Lead {n}: {n}:00 left to {n}:50 left
-        Guest {n}: {30 + n % 2 * 2}:00 left to {38 + n % 2 * 2}:00 left
-
-      """
-  }
-
-  play + """
-    character Maid: k
-    character Cook: k
-    cast A1: Maid, Cook
-      Maid: 29:00 left to 31:00 left
-      Cook: 39:00 left to 41:00 left
     """
 }
 
@@ -350,10 +326,18 @@ test "a cast line is blamed for keeping an actor from crossing as another role" 
   })
 }
 
+// Each actor has rehearsed a lead, who is in the same scene but long gone when the guests arrive.
 test "leads who are long gone don't hide that the guests need one more actor" with scenarios {
   size = each(6..=20)
+  var play = Party.of(size).scene()
+  for n in 1..=size {
+    play += role_lines("Lead {n}", [(2 * n, 2 * n + 1)])
+      + "actor A{n}: anyone\ncast A{n}: Lead {n}\n"
+  }
+
+  play += "cast A1: Maid, Cook"
   with_tool(() => {
-    ran = run_play(party(size))
+    ran = run_at_gate(play)
     expect ran.exit_code == 1 and ran.stdout.count(" Party\n") == size + 2
     expect not ran.stdout.contains("Lead")
       and ran.stdout.ends_with(
@@ -361,8 +345,8 @@ test "leads who are long gone don't hide that the guests need one more actor" wi
           + "You need 1 more actor. Run again with --hire 1 for the plan.\n"
       )
 
-    unrehearsed = party(size).lines().filter(line => not line.contains(": Lead"))
-    expect ran == run_play(unrehearsed.join("\n"))
+    unrehearsed = play.lines().filter(line => not line.contains(": Lead"))
+    expect ran == run_at_gate(unrehearsed.join("\n"))
   })
 }
 
