@@ -280,7 +280,7 @@ test "every figure and sentence of a diagnosis is true of the play, and none is 
   expect printed.count("is cast as") > 10 or company != :rehearsed
 }
 
-test "so it is when there was too little effort to pare the scenes down" {
+test "a diagnosis is true and whole even if there was too little effort to pare the scenes down" {
   company = each(Company.all)
   for seed in 0..300 {
     var rng = random.new(seed)

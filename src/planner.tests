@@ -180,7 +180,7 @@ test "a play for six actors and thirty-one characters that has a plan gets one" 
   }
 }
 
-test "so it does with any number of that plan's roles fixed" {
+test "a full-size play that has a plan gets one with any number of that plan's roles fixed" {
   for seed in 0..100 {
     var rng = random.new(seed)
     known = planted.plan(seed)
@@ -191,7 +191,7 @@ test "so it does with any number of that plan's roles fixed" {
   }
 }
 
-test "if some of those six drop out, no more hires are demanded than have left" {
+test "if actors drop out of a play that has a plan, no more hires are demanded than have left" {
   left = each(1..=2)
   var demanded = 0
   for seed in 0..20 {

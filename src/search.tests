@@ -117,7 +117,7 @@ test "a crowd that's one too many is refused without trying every order" {
   expect (cast(samples.on_stage(lines)) is none) == (size == 21)
 }
 
-test "so is one that a cast line keeps an actor out of, though every actor's wishes differ" {
+test "a crowd that a cast line keeps an actor out of is refused, though everyone's wishes differ" {
   size = each(19, 20)
   var lines = Party.of(size).scene()
   for n in 0..20 { lines += "actor {n}: anyone but Guest {n % size}\n" }

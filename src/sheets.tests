@@ -103,7 +103,7 @@ fn check_margin(play: Play, printed: Str) {
     == if tight.is_empty() { tight } else { heading + tight }
 }
 
-fn rehearse(play: Play, printed: Str) {
+fn follow_sheets(play: Play, printed: Str) {
   check_margin(play, printed)
   var played = List<Text>(), meetings = List<Text>(), owners = Map<Text, Text>()
   var cast = List<Text>()
@@ -148,28 +148,28 @@ fn rehearse(play: Play, printed: Str) {
 
 test "the sheets for small plays can be followed to the second" {
   company = each(Company.all)
-  var rehearsed = 0
+  var followed = 0
   for seed in 0..500 {
     play = hiring.with_hires(company.play(seed), 1)
     :cast(plan, is_most_even, _) = planner.decide(play, 1_000_000) else continue
-    rehearse(play, write(plan, is_most_even))
-    rehearsed += 1
+    follow_sheets(play, write(plan, is_most_even))
+    followed += 1
   }
 
-  expect rehearsed > 200
+  expect followed > 200
 }
 
-test "so can the sheets for thirty-one characters and six actors" {
+test "the sheets for thirty-one characters and six actors can be followed to the second" {
   play = samples.ringbahn()
   expect play.characters.size == 31 and play.actors.size == 6
   :cast(plan, is_most_even, _) = planner.decide(play, 10_000_000) else panic("it can be cast")
-  rehearse(play, write(plan, is_most_even))
+  follow_sheets(play, write(plan, is_most_even))
 }
 
-test "so can they with a margin" {
+test "Ringbahn's sheets can be followed to the second with a margin" {
   play = Play { ..samples.ringbahn(), margin: 45 }
   :cast(plan, is_most_even, _) = planner.decide(play, 10_000_000) else panic("it can be cast")
-  rehearse(play, write(plan, is_most_even))
+  follow_sheets(play, write(plan, is_most_even))
 }
 
 test "a casting is only called the most even if that's known" {
