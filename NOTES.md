@@ -33,8 +33,6 @@
 ### Effort
 - A larger `--effort` searches afresh, so a casting that isn't known to be the most even may come out slightly less even.
 - If a search gives up while looking for the widest margin, wider ones only get a brief try.
-- The search may give up, with exit code 4. It can happen at six actors, if nearly every change needs the dresser. If some thirty actors need the dresser at once, a larger `--effort` may never settle it, and each unit of effort takes about 60 MB more memory.
-- The same file and options always give the same output.
 
 ### Mistakes in the input
 - A character who never comes on stage, or is on stage twice at once, is a mistake. A file with no actors isn't, and gets told how many it needs.

@@ -1,9 +1,20 @@
 # Doubling a Small Cast
 
-`doubling` shares a play's many roles among a few actors, allowing for costume changes and the walk from each exit to the next entrance. It evens out stage time, sends the only dresser to the quickest changes, and prints everyone's evening. If the play can't be cast, it prints the scenes that are to blame, and how many actors to hire.
+`doubling` is a command for a theater company that has fewer actors than its play has characters. You list the entrances and exits, the costumes, and who is willing to play what. It shares the roles among the actors, allowing for costume changes and the walk from each exit to the next entrance. It evens out stage time, sends the only dresser to the quickest changes, and prints everyone's evening. If the play can't be cast, it prints the scenes that are to blame, and how many actors to hire.
 
-    stet build -o tmp/doubling
-    tmp/doubling examples/ringbahn.play     # 31 characters and 6 actors
+## Running it
+Build it in this folder, and give it a play file. Ringbahn has 31 characters and 6 actors, and takes a few seconds.
+
+    $ stet build -o tmp/doubling
+    ...
+    $ tmp/doubling examples/ringbahn.play
+    == The cast ==
+    Actor   On stage  Roles
+    Anke     1:04:20  Mira
+    Bo         36:10  Driver, Tourist, Inspector, Aunt Gül, Tenant
+    ...
+
+A sheet for each actor and one for the dresser follow. "Reading the answer" below shows a small play's in full.
 
 | Argument | Meaning |
 |-|-|
@@ -13,7 +24,7 @@
 | `--margin most` | Leave as much as these actors can, up to 1:00. |
 | `--effort N` | Search N times as long. For a play of this size, the default takes a few seconds, or that long for each number of hires or margin that's hard to settle. |
 
-It exits with 0 for a plan, 1 if the play can't be cast, 2 for a mistake in the input, 3 if the output couldn't be written, and 4 if the search gave up without an answer either way.
+It exits with 0 for a plan, 1 for a refusal of a play that can't be cast, 2 for a mistake in the input, 3 if the output couldn't be written, and 4 if the search gave up without an answer either way. The same file and options always give the same output.
 
 ## Writing a play
 This is examples/gate.play.
@@ -46,7 +57,7 @@ This is examples/gate.play.
 - An `actor` is willing to play a list of characters, `anyone`, or `anyone but` a list.
 - A line such as `cast Bo: Thief, Queen` fixes those roles to that actor. See "Keeping rehearsed roles" below.
 - One line such as `margin 0:20` may go anywhere. See "Leaving a margin" below.
-- Only appearances are indented. Declare a name before you use it. Names may have spaces, and their case doesn't matter.
+- Only appearances are indented. Declare a name before you use it. Names may have spaces, and their case doesn't matter, with one exception that's under "Limits" below.
 - `#` begins a comment. It can have any character but those that an editor may show as a new line: U+2028, U+2029, U+0085, a vertical tab, a form feed, or a carriage return that isn't part of a Windows line ending.
 
 ## Reading the answer
@@ -131,38 +142,35 @@ A small change to the script can deal most of the roles afresh. To keep those th
 
 Stage time, margins and hires are all worked out among the castings that keep the cast lines. If there's none, the play is refused, and a section that shows fixed roles says whose they are, as in "Bo is cast as Thief." A cast line doesn't make an actor willing, so the `actor` line has to allow the role too.
 
-## How sure it is
-**Checked on every run, by a check that's proved.** The search only proposes a plan. The check is proved to accept just the plans that keep these rules (src/plan.stet and src/rules.stet), and the program stops rather than print any other. Reading the play, with its cast lines and margin, and printing the plan are only tested.
-- Each character belongs to exactly one actor, who is willing to play them.
-- A fixed role is played by the actor who is named for it.
-- Nobody is on stage as two people at once, or due with the dresser while on stage.
-- Every gap covers the costume change, the backstage walk and any wait for the dresser, and then has what it's owed, to the second.
-- The dresser helps one person at a time, and has time to walk to the next.
-- The dresser is only called for a real change of costume, and only once for each.
+## Limits
+- With about twelve actors or more, the search may give up on an ordinary play. It can happen at six too, if nearly every change needs the dresser. If that leaves the number of hires, the margin or the evenness in doubt, the output says so.
+- A larger `--effort` can take much more memory. If some thirty actors need the dresser at once, each unit takes about 60 MB more, and no effort may be enough.
+- A time with one colon is always minutes and seconds, so 1:11 is never an hour and eleven minutes. Write 1:11:00 or 71:00 for that.
+- The Turkish ı doesn't match I in a name, so IŞIK isn't taken for Işık.
 
-**Proved: what's concluded from a search.** A search finds a casting, rules them all out, or gives up. These proofs take its word for which it did.
-- A play is only refused once a search has ruled it out.
+## How sure it is
+The program searches for a casting, and a search either finds one, rules them all out, or gives up. The searches themselves are only tested. The proofs cover a check that every plan has to pass, and what's concluded from a search's answer.
+
+### What is proved
+- Every plan is checked on every run, and the program stops rather than print one that fails. The check is proved to accept just the plans that keep these rules (src/plan.stet and src/rules.stet):
+  - Each character belongs to exactly one actor, who is willing to play them, and is the one that any cast line names.
+  - Nobody is on stage as two people at once, or due with the dresser while on stage.
+  - Every gap covers the costume change, the backstage walk and any wait for the dresser, and then has what it's owed, to the second.
+  - The dresser helps one person at a time, and has time to walk to the next.
+  - The dresser is only called for a real change of costume, and only once for each.
+- A play is only refused once a search has ruled it out. What gets the blame is a part of the play that a search ruled out, or else the whole play.
 - "You need N more" is only concluded if one search found a casting with N hires, and another ruled out one fewer. If the second gave up, the answer is "at most N", and every smaller number that isn't ruled out was tried.
 - "No number of actors would help" is only concluded if a search ruled the play out even with a hire for every character.
-- A margin is only offered, or chosen by `most`, if a search found a casting for it at your `--effort`. It's only called the widest if a search ruled out a second more.
-- What gets the blame is a part of the play that a search ruled out, or else the whole play.
-
-It's only tested that a search is set up rightly, that it never says "ruled out" when it really gave up, and that the hires and scenes that are printed are the ones that were concluded. The reason given for why no hire would help isn't proved either.
-
-**Also proved.**
-- The dresser's evening is planned one busy stretch at a time. Splitting it up loses no change, and leaves time to walk from one stretch to the next.
-- A plan that keeps a margin keeps every narrower one, so ruling out a second more rules out all that are wider.
+- A margin is only offered, or chosen by `most`, if a search found a casting for it at your `--effort`. It's only called the widest if a search ruled out a second more. That rules out all that are wider, since a plan that keeps a margin keeps every narrower one.
+- The dresser's evening is split into busy stretches that are planned one at a time. This loses no change, and leaves time to walk from one stretch to the next.
 - A walk is refused as too slow if going round by a third side is quicker, and only then.
 
-The compiler keeps the clock and the system's random numbers out of the planning, so an answer can be repeated.
+The compiler also keeps the clock and the system's random numbers out of the planning, which is why an answer can be repeated.
 
-**Only tested.**
-- That a casting is found if there is one, that the blamed scenes can't be cast, that the number of hires is the least, that a margin called the widest is so, and that a casting called the most even is so. These are compared with trying every casting, on hundreds or thousands of plays with up to six actors and eight characters, with and without cast lines, and again with the effort running out part way. If the number of hires, the margin or the evenness is left in doubt, the output says so.
-- That when no hire would help, the timings only get all the blame if no blamed section could be managed without the cast lines, on small plays too.
-- That a run with the margin that was offered gets a plan with the same effort, on those same small plays.
-- At six actors and thirty-one characters, only that a play written around a known plan gets a plan, even with some or all of that plan's roles fixed, and that no more hires are demanded than actors have dropped out of it. On one hard play, that no fewer hires than advised would get a plan.
-- That cast lines for roles far from the trouble don't change a refusal, on plays of a few shapes for up to twenty actors.
-- That the dresser's round is found if there is one, against trying every order, and that free time goes to the tightest changes, with comfortable calls put off for them, against trying every second.
-- That no call with under a minute to spare could have more at another time or on its other side, with no other call moved. This is against trying every second too, on plays of up to thirty-one characters.
-- Reading the play file, cast lines included, by reading back generated plays, and that `--margin` replaces its margin.
-- Printing. A test follows the sheets with a stopwatch, and another works out each line of a diagnosis afresh.
+### What is only tested
+- **The searches.** The proofs take a search's word for its answer, so it's only tested that a search is set up rightly, and never says "ruled out" when it really gave up. Tests compare the program with trying every casting, on hundreds or thousands of plays with up to six actors and eight characters. They check that a casting is found if there is one, that the blamed scenes can't be cast, and that the fewest hires, the widest margin and the most even casting really are so. They run with and without cast lines, and again with the effort running out part way.
+- **The advice.** On those small plays, a run with the margin that was offered gets a plan with the same effort. When no hire would help, the timings only get all the blame if no blamed section could be managed without the cast lines.
+- **Larger plays.** Six actors and thirty-one characters are too many to try every casting, so those tests use plays that are written around a known plan. Such a play gets a plan even with some or all of its roles fixed, and if actors drop out, no more hires are demanded than have left. On one hard play, no fewer hires than advised would get a plan. On plays of a few shapes for up to twenty actors, cast lines for roles far from the trouble don't change a refusal.
+- **The dresser's time.** A test tries every order of the changes, to check that the dresser's round is found if there is one. Others try every second, to check that free time goes to the tightest changes, with comfortable calls put off for them. They also check, on plays of up to thirty-one characters, that no call with under a minute to spare could have more by moving that call alone.
+- **Reading the play.** Tests write out generated plays, with their cast lines and margins, and read them back. Others check that `--margin` replaces the file's margin.
+- **Printing.** One test follows the printed sheets with a stopwatch, and another works out each line of a diagnosis afresh. It's only tested that the hires and scenes that are printed are the ones that were concluded.
